@@ -1,0 +1,87 @@
+// An innings joins the field to the umpire, and says what every place should be singing.
+import ./field { Elapsed, Field, Patience, Position, place_count }
+import ./umpire { Duty, Habit, Umpire }
+
+// How a place's sheep is singing, if it has one.
+pub type Part = silent | lullaby | hum | chorus | solo
+
+pub type Innings { pub readonly field: Field, umpire: Umpire, pub readonly has_begun: Bool = false }
+  // A browser allows no sound before the first key, so no sheep may come on before it.
+  claim @has_begun or (every place in @field.places { not place.has_sheep() })
+
+pub fn Innings.new() -> Innings { Innings { field: Field(), umpire: Umpire() } }
+
+pub fn Innings.has_sheep(self, at: Position) -> Bool { @field.places[at].has_sheep() }
+
+fn Innings.is_umpire_alone(self) -> Bool { @field.places.all(place => place.has_sheep()) }
+
+pub fn Innings.throw_to(edit self, at: Position) {
+  claim @field.places[at] == (old @field.places[at]).after_catch()
+  claim every other in 0..place_count {
+    other == at or @field.places[other] == old @field.places[other]
+  }
+
+  // The player always takes over from the umpire.
+  claim every habit: Habit { @duty(habit) == :standing }
+
+  @has_begun = true
+  @field.throw_to(at)
+  @umpire.interrupt()
+}
+
+// He begins a new habit from its start.
+pub fn Innings.interrupt_umpire(edit self) { @umpire.interrupt() }
+
+// Gives the place that the umpire hits a ball to, if he does.
+pub fn Innings.wait(edit self, elapsed: Elapsed, patience: Patience, habit: Habit) -> Position? {
+  claim every at in 0..place_count {
+    if result == some(at) {
+      not @has_sheep(at)
+    } else if @has_begun {
+      @field.places[at] == (old @field.places[at]).after_wait(elapsed, patience)
+    }
+  }
+
+  // He never starts to play while anyone else is on the field.
+  claim if result is not none {
+    habit == :plays_on
+      and (old @umpire.is_mid_over()
+        or (every at in 0..place_count {
+          (old @field.places[at]).after_wait(elapsed, patience).has_sheep()
+        }))
+  }
+
+  if not @has_begun { return none }
+  @field.wait(elapsed, patience)
+  target = try @umpire.wait(elapsed, habit, @is_umpire_alone())
+  @field.throw_to(target)
+  target
+}
+
+pub fn Innings.duty(self, habit: Habit) -> Duty {
+  claim if @is_umpire_alone() { result != :standing } else { result is :standing | :batting }
+
+  @umpire.duty(habit, @is_umpire_alone())
+}
+
+// A note drones exactly when a sheep occupies its place, whatever the umpire is up to.
+pub fn Innings.parts(self, habit: Habit) -> [Part; place_count] {
+  claim every at in 0..place_count { (result[at] != :silent) == @has_sheep(at) }
+
+  duty = @duty(habit)
+  var parts = [Part.silent; place_count]
+  for at in 0..place_count {
+    if @has_sheep(at) { parts[at] = part_of_sheep(at, duty) }
+  }
+
+  parts
+}
+
+fn part_of_sheep(at: Position, duty: Duty) -> Part {
+  match duty {
+    :conducting(soloist) => if at == soloist { :solo } else { :chorus }
+    :counting(reached) => if at <= reached { :lullaby } else { :hum }
+    :asleep => :lullaby
+    :standing | :batting => :hum
+  }
+}
