@@ -9,7 +9,7 @@ type Resonance { hertz: F64, width: F64, strength: F64 }
 Resonance is vector
 
 const closed = [
-  Resonance { hertz: 280.0, width: 130.0, strength: 1.0 },
+  Resonance { hertz: 250.0, width: 100.0, strength: 1.0 },
   Resonance { hertz: 950.0, width: 140.0, strength: 0.14 },
   Resonance { hertz: 2300.0, width: 200.0, strength: 0.06 },
 ]
@@ -41,8 +41,8 @@ pub fn Throat.shape(edit self, hertz: F64, mouth: F64) {
     }
   }
 
-  // A firm fundamental keeps the note clear when the mouth is wide open.
-  @weights[0] += 0.3 * mouth
+  // A firm fundamental keeps a low note from being taken for the octave above it.
+  @weights[0] += 0.4
   size = @weights.sum(weight => weight * weight).sqrt()
   for edit weight in @weights { weight /= size }
 }

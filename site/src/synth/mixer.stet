@@ -1,0 +1,61 @@
+// Every sample that the page plays comes from here. It runs on the browser's audio thread.
+import ../field { Position, place_count }
+import ../innings { Part }
+import ../tuning { Tuning }
+import ./knock { Knock }
+import ./limiter { Limiter }
+import ./stereo { Frame, Pan }
+import ./voice { Voice }
+
+// What the flock should sing from now on, and which notes to knock.
+pub data Cue { tuning: Tuning, parts: [Part; place_count], knocks: List<Position> = [] }
+
+pub const silence = Cue { tuning: :noon, parts: [Part.silent; place_count] }
+
+pub type Mixer {
+  rate: F64,
+  cue: Cue,
+  voices: List<Voice>,
+  limiter: Limiter,
+  knocks: List<Knock> = [],
+  frames: List<Frame> = [],
+}
+
+// The notes rise from left to right, as they do on the green.
+fn pan_of(at: Position) -> Pan { Pan(0.15 + 0.07 * F64(at)) }
+
+pub fn Mixer.new(rate: F64) -> Mixer {
+  // Steps of the golden ratio give neighbours very different quirks.
+  voices = List.filled_by(place_count, at => Voice(pan_of(at), (0.618 * F64(at)).floor_mod(1.0)))
+  Mixer { rate, cue: silence, voices, limiter: Limiter(rate) }
+}
+
+pub fn Mixer.follow(edit self, cue: Cue) {
+  for at in cue.knocks { @knocks.push(Knock(cue.tuning.hertz(at), pan_of(at), @rate)) }
+  @cue = cue
+}
+
+// The block's samples alternate between the left and the right.
+pub fn Mixer.fill(edit self, edit block: [F32]) {
+  // However many keys and sheep sound at once, nothing comes near full scale.
+  claim every sample in block { sample.abs() <= 0.75 }
+
+  @mix(block.size / 2)
+  block.fill(0.0)
+  for i in 0..block.size / 2 {
+    (left, right) = @limiter.pass(@frames[i])
+    block[2 * i] = left
+    block[2 * i + 1] = right
+  }
+}
+
+fn Mixer.mix(edit self, frame_count: Int) {
+  @frames.clear()
+  @frames.grow_by(frame_count, Frame {})
+  for at in 0..place_count {
+    @voices[at].add_to(edit @frames, @cue.parts[at], @cue.tuning.hertz(at), @rate)
+  }
+
+  for edit knock in @knocks { knock.add_to(edit @frames) }
+  @knocks.retain(knock => knock.is_ringing())
+}
