@@ -1,0 +1,46 @@
+// The innings in progress. Every change to it goes through here, and ends by cueing the speaker.
+import ./field { Elapsed, Patience, Position }
+import ./innings { Innings }
+import ./speaker { Speaker }
+import ./synth/mixer { Cue }
+import ./tuning { Tuning }
+import ./umpire { Habit }
+
+const longest_frame_ms = 250
+
+pub data Choices { tuning: Tuning = :noon, patience: Patience = :polite, habit: Habit = :conducts }
+
+pub var choices = Choices {}
+pub var current = Innings()
+pub var has_sound = true
+
+pub live parts = @current.parts(@choices.habit)
+
+pub fn throw_to(at: Position) {
+  Speaker.wake()
+  @current.throw_to(at)
+  announce([at])
+}
+
+fn announce(knocks: List<Position>) {
+  Speaker.play(Cue { tuning: @choices.tuning, parts: @parts, knocks })
+  @has_sound = Speaker.is_connected()
+}
+
+fn pass_time(elapsed: Elapsed) {
+  ball = @current.wait(elapsed, @choices.patience, @choices.habit)
+  announce(if ball is some(at) { [at] } else { [] })
+}
+
+// A hidden tab gets no frames, so the field waits for the player to come back.
+task keep_time {
+  // The mixer is loaded with the page, so that the first key doesn't have to wait for it.
+  Speaker.connect()
+
+  var last_ms = (await Window.next_frame()).round()
+  loop {
+    now_ms = (await Window.next_frame()).round()
+    pass_time(u32((now_ms - last_ms).to_int_clamped(0, longest_frame_ms)))
+    last_ms = now_ms
+  }
+}
