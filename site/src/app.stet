@@ -1,26 +1,34 @@
-import ./field { place_count }
 import ./game
+import ./green { Green }
 import ./keys
+import ./print/layout { Layout }
 import ./speaker { BrowserSpeaker, Speaker }
 
 with Speaker = BrowserSpeaker {}
 
+var shape = Layout.wide
+
+task fit_window {
+  loop {
+    (width, height) = Window.size()
+    @shape = Layout.for_window(width, height)
+    await Window.wait_for(["resize"])
+  }
+}
+
 view Page() {
   // The first touch may only start the sound as it ends.
-  <main on.keydown={keys.press(event)} on.pointerup={Speaker.wake()}>
-    for at in 0..place_count {
-      <button
-        id="place-{at}"
-        class.taken={game.current.has_sheep(at)}
-        on.pointerdown={game.throw_to(at)}
-      >
-        {keys.labels[at]}
-      </button>
-    }
-    if not game.has_sound {
-      <p role="alert">
-        "The sound couldn't start. It needs a recent browser and an https address."
-      </p>
-    }
+  <main class="light" on.keydown={keys.press(event)} on.pointerup={Speaker.wake()}>
+    <header class="selvedge">
+      <h1>"Sheep Take the Field"</h1>
+      if not game.has_sound {
+        <p role="alert">
+          "The sound couldn't start. It needs a recent browser and an https address."
+        </p>
+      }
+    </header>
+    <div class="cloth">
+      <Green layout={@shape}/>
+    </div>
   </main>
 }

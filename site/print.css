@@ -1,0 +1,54 @@
+/* The dyes, and the lines that are cut in the blocks. */
+.indigo { fill: var(--indigo) }
+.ochre { fill: var(--ochre) }
+.rust { fill: var(--rust) }
+.cream { fill: var(--cream) }
+.straw { fill: #f1cd8c }
+.tan { fill: #cd8743 }
+.umber { fill: #a2602f }
+.misprint { translate: 3px 2px }
+
+.cloth svg { stroke-linecap: round; stroke-linejoin: round }
+.line { fill: none; stroke: var(--indigo); stroke-width: 3 }
+.fine { stroke-width: 1.8 }
+
+/* The places. */
+.place { cursor: pointer; outline: none }
+.surround { fill: var(--indigo) }
+.place:focus-visible .surround { stroke: var(--cream); stroke-width: 6 }
+.groove { fill: none; stroke: var(--rust); stroke-width: 5; stroke-opacity: 0.3 }
+.flower { animation: turn 50s linear infinite }
+.ripple { fill: none; stroke: var(--ochre); stroke-width: 4; stroke-dasharray: 0 9.2; pointer-events: none; animation: ripple 3s ease-out infinite }
+
+.tag rect { fill: var(--indigo); stroke: var(--cream); stroke-width: 2 }
+.tag text { font-weight: 700; text-anchor: middle; dominant-baseline: central }
+.key-cap { fill: var(--cream) }
+.key { fill: var(--indigo); font-size: 27px; text-transform: uppercase }
+.note { fill: var(--ochre); font-size: 19px; font-style: italic }
+
+@media (hover: hover) {
+  .place:hover .surround { fill: var(--woad) }
+}
+
+/* The people. */
+.figures { pointer-events: none }
+.sleeve-edge { fill: none; stroke: var(--indigo); stroke-width: 16 }
+.sleeve { fill: none; stroke: var(--cream); stroke-width: 10.5 }
+.trim { fill: none; stroke: var(--woad); stroke-width: 4.5; stroke-linecap: butt }
+
+/* The sheep. */
+.leg { fill: none; stroke: var(--indigo); stroke-width: 8 }
+.curls { fill: none; stroke: var(--ochre); stroke-width: 3.5 }
+.face { fill: var(--indigo); stroke: var(--cream); stroke-width: 2.5 }
+.features { fill: none; stroke: var(--cream); stroke-width: 2.4 }
+.mouth { fill: var(--rust); stroke: var(--ochre); stroke-width: 3 }
+.head { transition: scale 0.2s, translate 0.4s }
+.sheep:not(.sings-silent) .head { animation: sway 2.6s ease-in-out infinite alternate }
+
+@keyframes turn { to { rotate: 1turn } }
+@keyframes ripple { from { scale: 1.1 } to { scale: 1.65; stroke-opacity: 0 } }
+@keyframes sway { from { rotate: -11deg } to { rotate: 7deg } }
+
+@media (prefers-reduced-motion: reduce) {
+  .cloth * { animation: none !important }
+}

@@ -1,0 +1,54 @@
+// Everyone who is on the green, and the places that can be touched.
+import ./field { Position, place_count }
+import ./game
+import ./keys
+import ./print/fielder { Fielder }
+import ./print/layout { Layout }
+import ./print/roundel { Roundel, Tag }
+import ./print/sheep { Sheep }
+
+const place_names = [
+  "Long stop", "Third man", "Fine leg", "Gully", "Square leg", "Point",
+  "Midwicket", "Cover", "Cow corner", "Long off", "Long on",
+]
+
+pub view Green(layout: Layout) {
+  <svg class="green" viewBox={layout.view_box()} role="group" aria-label="The green">
+    for at in 0..place_count { <PlaceButton at={at} layout={layout}/> }
+    <g class="figures" aria-hidden="true">
+      for at in 0..place_count {
+        <g transform={layout.place(at).translation()}>
+          if game.current.has_sheep(at) {
+            <Sheep part={game.parts[at]} swing={0.0}/>
+          } else {
+            <Fielder at={at} reach={0.0}/>
+          }
+        </g>
+      }
+    </g>
+  </svg>
+}
+
+// A press sounds as it goes down. A click with no press behind it comes from a screen reader.
+view PlaceButton(at: Position, layout: Layout) {
+  live place = game.current.field.places[at]
+  live note = game.choices.tuning.note_name(at)
+  live occupant = if @place.has_sheep() { "sheep" } else { "fielder" }
+
+  <g
+    id="place-{at}"
+    class="place"
+    class.taken={@place.has_sheep()}
+    role="button"
+    tabindex="0"
+    aria-label="{place_names[at]}, {@note}, {@occupant}"
+    transform={layout.place(at).translation()}
+    on.pointerdown={if event.button == 0 { game.throw_to(at) }}
+    on.click={if event.click_count == 0 { game.throw_to(at) }}
+    on.keydown.enter={if not event.repeat { game.throw_to(at) }}
+    on.keydown.space.prevent={if not event.repeat { game.throw_to(at) }}
+  >
+    <Roundel place={@place}/>
+    <Tag key_label={keys.labels[at]} note={@note}/>
+  </g>
+}
