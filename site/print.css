@@ -12,6 +12,27 @@
 .line { fill: none; stroke: var(--indigo); stroke-width: 3 }
 .fine { stroke-width: 1.8 }
 
+/* The cloth. */
+.fan-ribs { fill: none; stroke: var(--rust); stroke-width: 15; stroke-dasharray: 4 6.2; stroke-linecap: butt }
+.rope { fill: none; stroke: var(--indigo); stroke-width: 9; stroke-dasharray: 0 18 }
+.repeat { opacity: 0.62 }
+.motif { fill: #6982d4 }
+.motif .limbs { fill: none; stroke: #6982d4; stroke-width: 5 }
+.woolly .coat { fill: #c3cbe6 }
+
+.crackle {
+  fill: none;
+  pointer-events: none;
+  background:
+    repeating-linear-gradient(0deg, #171f5210 0 1px, transparent 1px 3px),
+    repeating-linear-gradient(90deg, #f7ecd00d 0 1px, transparent 1px 3px);
+}
+
+.crackle .deep { stroke: var(--indigo); stroke-width: 1.1; stroke-opacity: 0.48 }
+.crackle .hairline { stroke: var(--indigo); stroke-width: 0.6; stroke-opacity: 0.5 }
+.crackle .pale { stroke: #aab8ea; stroke-width: 0.7; stroke-opacity: 0.28 }
+.crackle .specks { stroke: var(--cream); stroke-width: 1.8; stroke-opacity: 0.3 }
+
 /* The places. */
 .place { cursor: pointer; outline: none }
 .surround { fill: var(--indigo) }

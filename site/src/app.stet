@@ -1,6 +1,8 @@
 import ./game
 import ./green { Green }
 import ./keys
+import ./print/cloth { Ground, Repeat }
+import ./print/crackle { Crackle }
 import ./print/layout { Layout }
 import ./speaker { BrowserSpeaker, Speaker }
 
@@ -28,7 +30,10 @@ view Page() {
       }
     </header>
     <div class="cloth">
+      <Ground layout={@shape}/>
+      <Repeat layout={@shape} grazing={game.grazing}/>
       <Green layout={@shape}/>
+      <Crackle/>
     </div>
   </main>
 }

@@ -78,3 +78,17 @@ test "two fingers play a chord, and lifting them wakes the speaker and plays not
   tab.tap("Gully, D, fielder")
   expect knocks() == [0, 5, 3]
 }
+
+test "the repeat of cricketers gradually becomes a repeat of sheep" {
+  tab = open_tab("/")
+  tab.set_frame_rate(4)
+  (cricketers, sheep) = (css("use[href='#motif-0']"), css("use[href='#motif-5']"))
+  figures = tab.count(css(".repeat use"))
+  tab.press("a")
+  wait(7s)
+  expect figures > 100 and tab.count(cricketers) == figures
+  wait(30s)
+  expect tab.count(cricketers) > 0 and tab.count(sheep) > 0
+  wait(40s)
+  expect tab.count(sheep) == figures
+}

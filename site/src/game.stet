@@ -15,6 +15,7 @@ pub var current = Innings()
 pub var has_sound = true
 
 pub live parts = @current.parts(@choices.habit)
+pub live grazing = @current.grazing()
 
 pub fn throw_to(at: Position) {
   Speaker.wake()

@@ -5,13 +5,21 @@ import ./umpire { Duty, Habit, Umpire }
 // How a place's sheep is singing, if it has one.
 pub type Part = silent | lullaby | hum | chorus | solo
 
-pub type Innings { pub readonly field: Field, umpire: Umpire, pub readonly has_begun: Bool = false }
+pub type Innings {
+  pub readonly field: Field,
+  umpire: Umpire,
+  pub readonly has_begun: Bool = false,
+  grazed_ms: Size = 0,
+}
   // A browser allows no sound before the first key, so no sheep may come on before it.
   claim @has_begun or (every place in @field.places { not place.has_sheep() })
 
 pub fn Innings.new() -> Innings { Innings { field: Field(), umpire: Umpire() } }
 
 pub fn Innings.has_sheep(self, at: Position) -> Bool { @field.places[at].has_sheep() }
+
+// The seconds that each sheep has spent on the field, all added up.
+pub fn Innings.grazing(self) -> Size { @grazed_ms / 1000 }
 
 fn Innings.is_umpire_alone(self) -> Bool { @field.places.all(place => place.has_sheep()) }
 
@@ -52,6 +60,7 @@ pub fn Innings.wait(edit self, elapsed: Elapsed, patience: Patience, habit: Habi
   }
 
   if not @has_begun { return none }
+  @grazed_ms += Int(elapsed) * @field.sheep_count()
   @field.wait(elapsed, patience)
   target = try @umpire.wait(elapsed, habit, @is_umpire_alone())
   @field.throw_to(target)
