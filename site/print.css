@@ -15,6 +15,7 @@
 /* The cloth. */
 .fan-ribs { fill: none; stroke: var(--rust); stroke-width: 15; stroke-dasharray: 4 6.2; stroke-linecap: butt }
 .rope { fill: none; stroke: var(--indigo); stroke-width: 9; stroke-dasharray: 0 18 }
+.pen { fill: var(--indigo); stroke: var(--cream); stroke-width: 6 }
 .repeat { opacity: 0.62 }
 .motif { fill: #6982d4 }
 .motif .limbs { fill: none; stroke: #6982d4; stroke-width: 5 }
@@ -58,9 +59,8 @@
 .trim { fill: none; stroke: var(--woad); stroke-width: 4.5; stroke-linecap: butt }
 
 /* The sheep. */
-.leg { fill: none; stroke: var(--indigo); stroke-width: 8 }
 .curls { fill: none; stroke: var(--ochre); stroke-width: 3.5 }
-.face { fill: var(--indigo); stroke: var(--cream); stroke-width: 2.5 }
+.black-wool { fill: var(--indigo); stroke: var(--cream); stroke-width: 2.5 }
 .features { fill: none; stroke: var(--cream); stroke-width: 2.4 }
 .mouth { fill: var(--rust); stroke: var(--ochre); stroke-width: 3 }
 .head { transition: scale 0.2s, translate 0.4s }

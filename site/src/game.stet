@@ -1,6 +1,7 @@
 // The innings in progress. Every change to it goes through here, and ends by cueing the speaker.
 import ./field { Elapsed, Patience, Position }
 import ./innings { Innings }
+import ./motion { Motion }
 import ./speaker { Speaker }
 import ./synth/mixer { Cue }
 import ./tuning { Tuning }
@@ -12,6 +13,7 @@ pub data Choices { tuning: Tuning = :noon, patience: Patience = :polite, habit: 
 
 pub var choices = Choices {}
 pub var current = Innings()
+pub var movement = Motion {}
 pub var has_sound = true
 
 pub live parts = @current.parts(@choices.habit)
@@ -26,10 +28,12 @@ pub fn throw_to(at: Position) {
 fn announce(knocks: List<Position>) {
   Speaker.play(Cue { tuning: @choices.tuning, parts: @parts, knocks })
   @has_sound = Speaker.is_connected()
+  for at in knocks { @movement.throw_to(at) }
 }
 
 fn pass_time(elapsed: Elapsed) {
   ball = @current.wait(elapsed, @choices.patience, @choices.habit)
+  @movement.follow(@current.field, elapsed)
   announce(if ball is some(at) { [at] } else { [] })
 }
 

@@ -1,11 +1,10 @@
 // Everyone who is on the green, and the places that can be touched.
 import ./field { Position, place_count }
+import ./figures { Figures }
 import ./game
 import ./keys
-import ./print/fielder { Fielder }
 import ./print/layout { Layout }
 import ./print/roundel { Roundel, Tag }
-import ./print/sheep { Sheep }
 
 const place_names = [
   "Long stop", "Third man", "Fine leg", "Gully", "Square leg", "Point",
@@ -15,17 +14,7 @@ const place_names = [
 pub view Green(layout: Layout) {
   <svg class="green" viewBox={layout.view_box()} role="group" aria-label="The green">
     for at in 0..place_count { <PlaceButton at={at} layout={layout}/> }
-    <g class="figures" aria-hidden="true">
-      for at in 0..place_count {
-        <g transform={layout.place(at).translation()}>
-          if game.current.has_sheep(at) {
-            <Sheep part={game.parts[at]} swing={0.0}/>
-          } else {
-            <Fielder at={at} reach={0.0}/>
-          }
-        </g>
-      }
-    </g>
+    <Figures layout={layout}/>
   </svg>
 }
 

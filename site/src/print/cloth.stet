@@ -1,5 +1,6 @@
 // The printed ground: a border of fans, and the green with its repeat.
 import random
+import ../field { place_count }
 import ../repeat { Resistance, last_stage, most_resistance, stage_of }
 import ./geometry { Point }
 import ./layout { Layout }
@@ -22,6 +23,9 @@ pub view Ground(layout: Layout) {
     <path class="indigo" d={layout.boundary(26.0)}/>
     <path class="misprint cream" d={layout.boundary(20.0)}/>
     <path class="rope" d={layout.boundary(10.0)}/>
+    for at in 0..place_count {
+      <circle class="pen" r="52" transform={layout.gate(at).translation()}/>
+    }
     <path class="indigo" d={layout.boundary(0.0)}/>
   </svg>
 }

@@ -15,11 +15,9 @@ const curls = [(-42.0, 2.0), (-22.0, -13.0), (-24.0, 21.0), (-4.0, 3.0), (4.0, 2
 pub view Sheep(part: Part, swing: F64) {
   <g class="sheep sings-{part.name}">
     for i, hip in [-40, -24, 8, 24] key i {
-      <path
-        class="leg"
-        d="M{hip} 30v34h3"
-        transform="rotate({if i % 2 == 0 { swing } else { -swing }} {hip} 30)"
-      />
+      <g transform="translate({hip} 30) rotate({if i % 2 == 0 { swing } else { -swing }})">
+        <path class="black-wool" d="M-5 0V39H8V32L5 30V0Z"/>
+      </g>
     }
     <g class="body">
       <Block d={tail}/>
@@ -34,10 +32,10 @@ pub view Sheep(part: Part, swing: F64) {
 view Head(part: Part) {
   <g class="head">
     <path
-      class="face"
+      class="black-wool"
       d="M-14 -20Q-34 -26 -42 -6Q-26 -2 -14 -10ZM14 -20Q34 -26 42 -6Q26 -2 14 -10Z"
     />
-    <path class="face" d="M-20 -12C-20 -34 20 -34 20 -12C20 8 16 31 0 31S-20 8 -20 -12Z"/>
+    <path class="black-wool" d="M-20 -12C-20 -34 20 -34 20 -12C20 8 16 31 0 31S-20 8 -20 -12Z"/>
     <Block d={topknot}/>
     <path class="features" d="M-4 5L0 9L4 5"/>
     if part == :silent {

@@ -1,0 +1,41 @@
+import test_tabs { BrowserTab, css, open_tab, wait }
+import ./overhearing { FakeSpeaker, droning }
+import ./speaker { Speaker }
+
+with test_tabs, Speaker = FakeSpeaker {}
+
+// Where something is drawn. Its transform begins "translate(X Y)".
+fn spot_of(tab: BrowserTab, selector: Str) -> Point? {
+  transform = try tab.attribute(css(selector), "transform")
+  (x, y) = (try transform.strip_prefix("translate(")).cut(')').0.cut(' ')
+  Point(try x.to_float(), try y?.to_float())
+}
+
+test "the ball flies to the hands of the fielder whose key was pressed" {
+  tab = open_tab("/")
+  tab.press("f")
+  expect (spot_of(tab, ".ball") else panic("no ball")).length() < 100.0
+  wait(300ms)
+  expect spot_of(tab, ".ball") == Point(-294.0, -362.0)
+  wait(300ms)
+  expect tab.count(css(".ball")) == 0
+}
+
+test "a sheep walks in silently, hums once she has the place, and bolts from a ball" {
+  (gate, place) = (Point(-480.0, -375.0), Point(-295.0, -270.0))
+  tab = open_tab("/")
+  tab.set_frame_rate(10)
+  tab.press("f")
+  wait(3.8s)
+  expect spot_of(tab, "#sheep-3") == gate
+  wait(4s)
+  expect gate.x < (spot_of(tab, "#sheep-3") else gate).x < place.x and droning() == []
+  wait(1.2s)
+  expect spot_of(tab, "#sheep-3") == place and droning().has(3)
+  expect tab.count(css("#fielder-3")) == 0 and tab.count(css("#sheep-3 .sings-hum")) == 1
+
+  tab.key_down("f")
+  expect tab.count(css("#fielder-3")) == 1 and tab.count(css("#sheep-3 .sings-silent")) == 1
+  wait(600ms)
+  expect spot_of(tab, "#sheep-3") == gate and spot_of(tab, "#fielder-3") == place
+}
