@@ -57,8 +57,10 @@
 .sleeve-edge { fill: none; stroke: var(--indigo); stroke-width: 16 }
 .sleeve { fill: none; stroke: var(--cream); stroke-width: 10.5 }
 .trim { fill: none; stroke: var(--woad); stroke-width: 4.5; stroke-linecap: butt }
+.ball { fill: #c2361a; stroke: var(--cream); stroke-width: 2.5 }
 
 /* The sheep. */
+.horn { fill: none; stroke: var(--rust); stroke-width: 6 }
 .curls { fill: none; stroke: var(--ochre); stroke-width: 3.5 }
 .black-wool { fill: var(--indigo); stroke: var(--cream); stroke-width: 2.5 }
 .features { fill: none; stroke: var(--cream); stroke-width: 2.4 }

@@ -35,7 +35,7 @@ view JostledFielder(at: Position, layout: Layout) {
       transform="{@spot.translation()} rotate({35.0 * @shove})"
       opacity={(1.0 - @moves.departure()).powi(3)}
     >
-      <Fielder at={at} reach={@moves.reach()}/>
+      <Fielder at={at} reach={@moves.reach()} wool={game.current.field.places[at].wool}/>
     </g>
   }
 }

@@ -39,3 +39,14 @@ test "a sheep walks in silently, hums once she has the place, and bolts from a b
   wait(600ms)
   expect spot_of(tab, "#sheep-3") == gate and spot_of(tab, "#fielder-3") == place
 }
+
+test "a fielder is woollier each time he comes back, and not for an ordinary catch" {
+  tab = open_tab("/")
+  tab.set_frame_rate(4)
+  for returns in 0..4 {
+    tab.press("j")
+    tab.press("j")
+    expect tab.count(css("#fielder-6 .tuft")) == returns and tab.count(css(".tuft")) == returns
+    wait(9s)
+  }
+}

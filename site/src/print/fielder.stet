@@ -2,6 +2,7 @@
 import ../field { Position }
 import ./block { Block, Cap, Sleeve }
 import ./geometry { Point, oval }
+import ./wool { Wool }
 
 const complexions: [Literal; 3] = ["tan", "umber", "straw"]
 
@@ -13,7 +14,7 @@ const moustaches = [
 ]
 
 // `reach` runs from 0, with his hands by his knees, to 1, with them over his head.
-pub view Fielder(at: Position, reach: F64) {
+pub view Fielder(at: Position, reach: F64, wool: Int) {
   <g class="fielder">
     <path class="indigo" d="M-14 62v10h-30q0 -9 13 -10ZM14 62v10h30q0 -9 -13 -10Z"/>
     <Block d="M-20 12L-34 38L-31 63H-14L-15 42L0 27L15 42L14 63H31L34 38L20 12Z"/>
@@ -27,6 +28,7 @@ pub view Fielder(at: Position, reach: F64) {
     />
     <path class="indigo" d={moustaches[at % 4]}/>
     <g transform="translate(0 -58)"><Cap/></g>
+    <Wool returns={wool}/>
   </g>
 }
 

@@ -16,8 +16,8 @@ const wide_places = [
 ]
 
 const wide_gates = [
-  (-815, -55), (-735, -265), (-640, 300), (-480, -375), (-330, 395), (-160, -400),
-  (330, 395), (480, -375), (640, 300), (735, -265), (815, -55),
+  (-815, -55), (-715, -245), (-640, 300), (-480, -375), (-330, 395), (-160, -400),
+  (330, 395), (480, -375), (640, 300), (715, -245), (815, -55),
 ]
 
 const tall_places = [
