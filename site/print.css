@@ -57,6 +57,11 @@
 .sleeve-edge { fill: none; stroke: var(--indigo); stroke-width: 16 }
 .sleeve { fill: none; stroke: var(--cream); stroke-width: 10.5 }
 .trim { fill: none; stroke: var(--woad); stroke-width: 4.5; stroke-linecap: butt }
+.stitches { stroke: var(--rust); stroke-width: 6; stroke-dasharray: 10 7; stroke-linecap: butt }
+.bat { transition: rotate 0.14s ease-out }
+.nod { transition: rotate 0.2s }
+.asleep .nod { rotate: 19deg; transition-duration: 3s }
+.call text { fill: var(--indigo); font-size: 23px; font-weight: 700; text-anchor: middle; dominant-baseline: central }
 .ball { fill: #c2361a; stroke: var(--cream); stroke-width: 2.5 }
 
 /* The sheep. */
@@ -67,6 +72,9 @@
 .mouth { fill: var(--rust); stroke: var(--ochre); stroke-width: 3 }
 .head { transition: scale 0.2s, translate 0.4s }
 .sheep:not(.sings-silent) .head { animation: sway 2.6s ease-in-out infinite alternate }
+.sings-solo .head { scale: 1.35; translate: 0 -12px }
+.sings-lullaby .body { translate: 0 22px; transition: translate 0.7s }
+.sings-lullaby .head { translate: 0 12px }
 
 @keyframes turn { to { rotate: 1turn } }
 @keyframes ripple { from { scale: 1.1 } to { scale: 1.65; stroke-opacity: 0 } }

@@ -42,6 +42,18 @@ main {
   will-change: transform;
 }
 
+.cloth::after {
+  content: "";
+  position: absolute;
+  inset: 0;
+  background: radial-gradient(closest-side, transparent 10%, #0b1038a0);
+  opacity: 0;
+  transition: opacity 0.3s;
+  pointer-events: none;
+}
+
+.cloth.dusk::after { opacity: 1; transition-duration: 5s }
+
 .selvedge {
   display: flex;
   align-items: center;
@@ -59,3 +71,5 @@ h1 {
   text-shadow: 0.09em 0.07em var(--ochre);
   white-space: nowrap;
 }
+
+header p { margin: 0; font-size: 1rem; font-style: italic; line-height: 1.25; text-align: end }

@@ -1,3 +1,4 @@
+import ./commentary
 import ./game
 import ./green { Green }
 import ./keys
@@ -23,13 +24,17 @@ view Page() {
   <main class="light" on.keydown={keys.press(event)} on.pointerup={Speaker.wake()}>
     <header class="selvedge">
       <h1>"Sheep Take the Field"</h1>
-      if not game.has_sound {
+      if game.has_sound {
+        <p role="status">
+          {commentary.scorer_says(game.current.has_begun, game.sheep_count, game.duty)}
+        </p>
+      } else {
         <p role="alert">
           "The sound couldn't start. It needs a recent browser and an https address."
         </p>
       }
     </header>
-    <div class="cloth">
+    <div class="cloth" class.dusk={game.duty == :asleep}>
       <Ground layout={@shape}/>
       <Repeat layout={@shape} grazing={game.grazing}/>
       <Green layout={@shape}/>

@@ -1,22 +1,44 @@
 // Everyone who is on the green, in the middle of whatever they're doing.
 import math { pi }
+import ./commentary
 import ./field { Position, place_count }
 import ./game
 import ./motion { Ball }
 import ./print/fielder { Fielder }
 import ./print/geometry { Point }
 import ./print/layout { Layout }
+import ./print/official { Call, Official, Pitch }
 import ./print/sheep { Sheep }
 
 const raised_hands = Point(1.0, -92.0)
 
 pub view Figures(layout: Layout) {
   <g class="figures" aria-hidden="true">
+    <UmpireAtWork layout={layout}/>
     for at in 0..place_count {
       <JostledFielder at={at} layout={layout}/>
       <WalkingSheep at={at} layout={layout}/>
     }
     for i, ball in game.movement.balls key i { <FlyingBall ball={ball} layout={layout}/> }
+  </g>
+}
+
+view UmpireAtWork(layout: Layout) {
+  live target: Position? = match game.duty {
+    :conducting(at) | :counting(at) => at
+    else => game.movement.balls.last()?.to
+  }
+
+  <g transform="translate(0 24)">
+    <Pitch length={layout.pitch_length}/>
+    <Official
+      caps={game.sheep_count}
+      aim={@target.map(at => layout.place(at))}
+      is_asleep={game.duty == :asleep}
+    />
+    if commentary.umpire_says(game.current.has_begun, game.duty) is some(words) {
+      <Call words={words}/>
+    }
   </g>
 }
 

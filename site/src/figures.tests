@@ -1,4 +1,4 @@
-import test_tabs { BrowserTab, css, open_tab, wait }
+import test_tabs { BrowserTab, css, open_tab, role, wait }
 import ./overhearing { FakeSpeaker, droning }
 import ./speaker { Speaker }
 
@@ -49,4 +49,24 @@ test "a fielder is woollier each time he comes back, and not for an ordinary cat
     expect tab.count(css("#fielder-6 .tuft")) == returns and tab.count(css(".tuft")) == returns
     wait(9s)
   }
+}
+
+test "the umpire minds a cap for each sheep, and conducts once he has all eleven" {
+  tab = open_tab("/")
+  tab.set_frame_rate(10)
+  expect tab.texts(css(".call")) == ["Play!"]
+  tab.press("a")
+  expect tab.count(css(".call")) == 0
+  expect tab.texts(role(:status)) == ["Eleven men on the field. The sheep are watching."]
+  wait(8.3s)
+  expect tab.texts(role(:status)) == ["One sheep is humming the note you left out."]
+  wait(9s)
+  expect tab.texts(role(:status)) == ["Ten sheep are humming the notes you left out."]
+  expect tab.count(css(".umpire .cap")) == 10 and tab.count(css(".sings-solo")) == 0
+  wait(1s)
+  expect tab.texts(role(:status)) == ["All out. The umpire conducts the flock."]
+  expect tab.count(css("#sheep-10 .sings-solo")) == 1 and droning().size == 11
+
+  tab.press("a")
+  expect tab.count(css(".umpire .cap")) == 10 and tab.count(css(".sings-hum")) == 10
 }

@@ -17,6 +17,8 @@ pub var movement = Motion {}
 pub var has_sound = true
 
 pub live parts = @current.parts(@choices.habit)
+pub live duty = @current.duty(@choices.habit)
+pub live sheep_count = @current.field.sheep_count()
 pub live grazing = @current.grazing()
 
 pub fn throw_to(at: Position) {

@@ -3,9 +3,10 @@ import ../field { Position }
 import ./geometry { Point }
 
 // The middle of the pitch is at (0, 0).
-pub table Layout | width: F64 | height: F64 | green_width: F64 | green_height: F64 {
-  wide           | 1760.0     | 900.0       | 1600.0           | 830.0
-  tall           | 860.0      | 1400.0      | 800.0            | 1330.0
+pub table Layout | width: F64 | height: F64 | green_width: F64 | green_height: F64
+    | pitch_length: F64 {
+  wide | 1760.0 | 920.0  | 1600.0 | 830.0  | 480.0
+  tall | 880.0  | 1400.0 | 800.0  | 1330.0 | 300.0
 }
 
 pub const place_radius = 88.0
