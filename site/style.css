@@ -73,3 +73,47 @@ h1 {
 }
 
 header p { margin: 0; font-size: 1rem; font-style: italic; line-height: 1.25; text-align: end }
+
+footer.selvedge { flex-wrap: wrap; align-items: end; justify-content: center; column-gap: 3vw }
+.group { display: grid; gap: 0.15rem }
+.title { font-size: 0.7rem; font-weight: 700; line-height: 1.15; letter-spacing: 0.1em; text-transform: uppercase }
+.choices { display: flex; border: 2px solid; box-shadow: 3px 2px var(--ochre) }
+
+.choices label {
+  position: relative;
+  display: block;
+  flex: auto;
+  padding: 0.25rem 0.8rem;
+  color: inherit;
+  font-size: 0.9rem;
+  text-align: center;
+  white-space: nowrap;
+}
+
+.choices input { position: absolute; inset: 0; width: 100%; height: 100%; margin: 0; opacity: 0; cursor: pointer }
+.choices label:hover { background: var(--ochre) }
+.choices label:has(:checked) { color: var(--cream); background: var(--indigo) }
+.choices label:has(:focus-visible) { z-index: 1; outline: 3px solid var(--rust) }
+
+@media (max-width: 640px) {
+  .selvedge { padding: 0.4rem 0.7rem }
+  header.selvedge { flex-direction: column; gap: 0 }
+
+  /* Room for two lines keeps the green from moving under a finger when the words change. */
+  header p { display: grid; align-items: center; min-height: 2lh; font-size: 0.82rem; text-align: center }
+  .group { flex: 100%; grid-template-columns: 5.2rem 1fr; align-items: center }
+  .title { font-size: 0.62rem; letter-spacing: 0.03em }
+  .choices label { padding-inline: 0.2rem; font-size: 0.78rem }
+}
+
+/* A phone on its side has no height to spare, so the words move to a column beside the green. */
+@media (max-height: 500px) and (min-width: 560px) {
+  main { grid-template: 1fr auto / 14.5rem minmax(0, 1fr) }
+  .cloth { grid-area: 1 / 2 / 3; border-block: none }
+  .selvedge { padding: 0.4rem 0.6rem }
+  header.selvedge { flex-direction: column; justify-content: start }
+  h1 { font-size: 0.92rem }
+  header p { font-size: 0.8rem; text-align: center }
+  .group { flex: 100%; grid-template-columns: none }
+  .choices label { padding-inline: 0.1rem; font-size: 0.7rem }
+}

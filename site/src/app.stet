@@ -1,4 +1,5 @@
 import ./commentary
+import ./controls { Controls }
 import ./game
 import ./green { Green }
 import ./keys
@@ -40,5 +41,6 @@ view Page() {
       <Green layout={@shape}/>
       <Crackle/>
     </div>
+    <Controls/>
   </main>
 }

@@ -9,10 +9,10 @@ pub type Position = Int where 0 <= it < place_count
 pub type Elapsed = u32
 
 // How long the flock lets a fielder go without the ball.
-pub table Patience | label: Str | ms: Int {
-  peckish          | "Peckish"  | 4_000
-  polite           | "Polite"   | 8_000
-  saintly          | "Saintly"  | 20_000
+pub table Patience | ms: Int {
+  peckish          | 4_000
+  polite           | 8_000
+  saintly          | 20_000
 }
 
 // A catch earns this much grace, which an impatient flock wears away faster. Counting grace and not

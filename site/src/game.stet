@@ -27,6 +27,19 @@ pub fn throw_to(at: Position) {
   announce([at])
 }
 
+pub fn retune(tuning: Tuning) {
+  @choices.tuning = tuning
+  announce([])
+}
+
+pub fn set_patience(patience: Patience) { @choices.patience = patience }
+
+pub fn set_habit(habit: Habit) {
+  @choices.habit = habit
+  @current.interrupt_umpire()
+  announce([])
+}
+
 fn announce(knocks: List<Position>) {
   Speaker.play(Cue { tuning: @choices.tuning, parts: @parts, knocks })
   @has_sound = Speaker.is_connected()

@@ -1,0 +1,54 @@
+// The choices that are printed along the bottom selvedge.
+import ./field { Patience }
+import ./game
+import ./tuning { Tuning }
+import ./umpire { Habit }
+
+pub view Controls() {
+  <footer class="selvedge">
+    <Group title="Tuning">
+      for tuning in Tuning.all {
+        <Choice
+          group="tuning"
+          label={tuning.label}
+          is_chosen={tuning == game.choices.tuning}
+          on.choose={game.retune(tuning)}
+        />
+      }
+    </Group>
+    <Group title="The flock waits">
+      for patience in Patience.all {
+        <Choice
+          group="patience"
+          label="{patience.ms / 1000} s"
+          is_chosen={patience == game.choices.patience}
+          on.choose={game.set_patience(patience)}
+        />
+      }
+    </Group>
+    <Group title="Left alone, the umpire">
+      for habit in Habit.all {
+        <Choice
+          group="habit"
+          label={habit.label}
+          is_chosen={habit == game.choices.habit}
+          on.choose={game.set_habit(habit)}
+        />
+      }
+    </Group>
+  </footer>
+}
+
+view Group(title: Str, children: view()) {
+  <div class="group" role="radiogroup" aria-label={title}>
+    <span class="title" aria-hidden="true">{title}</span>
+    <div class="choices">children()</div>
+  </div>
+}
+
+view Choice(group: Literal, label: Str, is_chosen: Bool, on.choose) {
+  <label>
+    <input type="radio" name={group} checked={is_chosen} on.change={on.choose()}/>
+    {label}
+  </label>
+}
