@@ -76,6 +76,12 @@
 .sings-lullaby .body { translate: 0 22px; transition: translate 0.7s }
 .sings-lullaby .head { translate: 0 12px }
 
+/* The dog. */
+.dog { animation: dash 1.1s linear both }
+.dog-wide { --run: 1200px }
+.dog-tall { --run: 700px }
+
+@keyframes dash { from { translate: calc(-1 * var(--run)) } to { translate: var(--run) } }
 @keyframes turn { to { rotate: 1turn } }
 @keyframes ripple { from { scale: 1.1 } to { scale: 1.65; stroke-opacity: 0 } }
 @keyframes sway { from { rotate: -11deg } to { rotate: 7deg } }

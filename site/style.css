@@ -95,6 +95,22 @@ footer.selvedge { flex-wrap: wrap; align-items: end; justify-content: center; co
 .choices label:has(:checked) { color: var(--cream); background: var(--indigo) }
 .choices label:has(:focus-visible) { z-index: 1; outline: 3px solid var(--rust) }
 
+footer button {
+  height: auto;
+  min-height: 0;
+  padding: 0.25rem 1rem;
+  color: inherit;
+  font-size: 0.9rem;
+  font-weight: 700;
+  line-height: inherit;
+  background: var(--ochre);
+  border: 2px solid;
+  border-radius: 0;
+  box-shadow: 3px 2px var(--rust);
+}
+
+footer button:hover { background: var(--cream) }
+
 @media (max-width: 640px) {
   .selvedge { padding: 0.4rem 0.7rem }
   header.selvedge { flex-direction: column; gap: 0 }

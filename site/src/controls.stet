@@ -36,6 +36,13 @@ pub view Controls() {
         />
       }
     </Group>
+    <button
+      aria-keyshortcuts="Escape"
+      title="Clear the field and start again (Esc)"
+      on.click={game.call_dog()}
+    >
+      "Call the dog"
+    </button>
   </footer>
 }
 

@@ -63,3 +63,20 @@ test "the umpire's own balls sound, and silence the sheep that they reach" {
   wait(5.3s)
   expect knocks() == [0, 5, 7, 8, 9, 8, 7] and droning() == [0, 1, 2, 3, 4, 6, 10]
 }
+
+test "the dog silences the flock at once, and it stays away until the next ball" {
+  by_key = each(true, false)
+  tab = leave_umpire_alone("Plays on")
+  wait(3s)
+  expect tab.count(css(".tuft")) > 0
+  if by_key { tab.press("escape") } else { tab.click("Call the dog") }
+  expect droning() == [] and tab.count(css(".dog")) == 1
+
+  knocked = knocks()
+  wait(10s)
+  expect droning() == [] and knocks() == knocked
+  expect tab.count(css(".fielder")) == 11 and tab.count(css(".dog, .tuft")) == 0
+  tab.press("a")
+  wait(4.2s)
+  expect droning() == [0]
+}

@@ -4,6 +4,7 @@ import ./commentary
 import ./field { Position, place_count }
 import ./game
 import ./motion { Ball }
+import ./print/dog { Dog }
 import ./print/fielder { Fielder }
 import ./print/geometry { Point }
 import ./print/layout { Layout }
@@ -20,6 +21,7 @@ pub view Figures(layout: Layout) {
       <WalkingSheep at={at} layout={layout}/>
     }
     for i, ball in game.movement.balls key i { <FlyingBall ball={ball} layout={layout}/> }
+    if game.call_dog.running { <Dog layout={layout}/> }
   </g>
 }
 

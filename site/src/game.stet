@@ -27,6 +27,15 @@ pub fn throw_to(at: Position) {
   announce([at])
 }
 
+// The only way to silence the flock is to clear the field. The dog is out while this runs.
+pub action call_dog() {
+  restart if running
+
+  @current = Innings()
+  announce([])
+  await sleep(1.1s)
+}
+
 pub fn retune(tuning: Tuning) {
   @choices.tuning = tuning
   announce([])

@@ -11,6 +11,7 @@ pub var labels: List<Text> = ["a", "s", "d", "f", "g", "h", "j", "k", "l", ";", 
 
 pub fn press(event: KeyEvent) {
   if event.ctrl or event.meta or event.alt { return }
+  if event.key == "Escape" { game.call_dog() }
   at = Position(codes.find(event.code) else return)
 
   // Firefox would open its search bar for the quote key.
