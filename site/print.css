@@ -16,6 +16,7 @@
 .fan-ribs { fill: none; stroke: var(--rust); stroke-width: 15; stroke-dasharray: 4 6.2; stroke-linecap: butt }
 .rope { fill: none; stroke: var(--indigo); stroke-width: 9; stroke-dasharray: 0 18 }
 .pen { fill: var(--indigo); stroke: var(--cream); stroke-width: 6 }
+.grass { fill: none; stroke: var(--ochre); stroke-width: 3.5 }
 .repeat { opacity: 0.62 }
 .motif { fill: #6982d4 }
 .motif .limbs { fill: none; stroke: #6982d4; stroke-width: 5 }
@@ -39,8 +40,9 @@
 .surround { fill: var(--indigo) }
 .place:focus-visible .surround { stroke: var(--cream); stroke-width: 6 }
 .groove { fill: none; stroke: var(--rust); stroke-width: 5; stroke-opacity: 0.3 }
-.flower { animation: turn 50s linear infinite }
-.ripple { fill: none; stroke: var(--ochre); stroke-width: 4; stroke-dasharray: 0 9.2; pointer-events: none; animation: ripple 3s ease-out infinite }
+.flower { animation: turn 50s linear infinite; transition: scale 0.25s }
+.soloist .flower { scale: 1.2 }
+.ripple { fill: none; stroke: var(--ochre); stroke-width: 4; stroke-dasharray: 14 9.04; pointer-events: none; animation: ripple 2.6s linear infinite }
 
 .tag rect { fill: var(--indigo); stroke: var(--cream); stroke-width: 2 }
 .tag text { font-weight: 700; text-anchor: middle; dominant-baseline: central }
@@ -58,6 +60,8 @@
 .sleeve { fill: none; stroke: var(--cream); stroke-width: 10.5 }
 .trim { fill: none; stroke: var(--woad); stroke-width: 4.5; stroke-linecap: butt }
 .stitches { stroke: var(--rust); stroke-width: 6; stroke-dasharray: 10 7; stroke-linecap: butt }
+.peak { fill: var(--indigo) }
+.umpire .peak { fill: var(--ochre) }
 .bat { transition: rotate 0.14s ease-out }
 .nod { transition: rotate 0.2s }
 .asleep .nod { rotate: 19deg; transition-duration: 3s }
@@ -65,6 +69,8 @@
 .ball { fill: #c2361a; stroke: var(--cream); stroke-width: 2.5 }
 
 /* The sheep. */
+.tuft .line { stroke-width: 1.8 }
+.tuft .fine { stroke: var(--rust) }
 .horn { fill: none; stroke: var(--rust); stroke-width: 6 }
 .curls { fill: none; stroke: var(--ochre); stroke-width: 3.5 }
 .black-wool { fill: var(--indigo); stroke: var(--cream); stroke-width: 2.5 }
@@ -83,7 +89,7 @@
 
 @keyframes dash { from { translate: calc(-1 * var(--run)) } to { translate: var(--run) } }
 @keyframes turn { to { rotate: 1turn } }
-@keyframes ripple { from { scale: 1.1 } to { scale: 1.65; stroke-opacity: 0 } }
+@keyframes ripple { from { scale: 1.1 } to { scale: 1.65; opacity: 0 } }
 @keyframes sway { from { rotate: -11deg } to { rotate: 7deg } }
 
 @media (prefers-reduced-motion: reduce) {

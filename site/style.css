@@ -46,7 +46,7 @@ main {
   content: "";
   position: absolute;
   inset: 0;
-  background: radial-gradient(closest-side, transparent 10%, #0b1038a0);
+  background: radial-gradient(closest-side, transparent 10%, #0b103880);
   opacity: 0;
   transition: opacity 0.3s;
   pointer-events: none;
@@ -72,7 +72,8 @@ h1 {
   white-space: nowrap;
 }
 
-header p { margin: 0; font-size: 1rem; font-style: italic; line-height: 1.25; text-align: end }
+/* Room for two lines keeps the green from moving under a finger when the words change. */
+header p { display: grid; align-items: center; min-height: 2lh; margin: 0; font-size: 1rem; font-style: italic; line-height: 1.25rem; text-align: end }
 
 footer.selvedge { flex-wrap: wrap; align-items: end; justify-content: center; column-gap: 3vw }
 .group { display: grid; gap: 0.15rem }
@@ -114,10 +115,10 @@ footer button:hover { background: var(--cream) }
 @media (max-width: 640px) {
   .selvedge { padding: 0.4rem 0.7rem }
   header.selvedge { flex-direction: column; gap: 0 }
-
-  /* Room for two lines keeps the green from moving under a finger when the words change. */
-  header p { display: grid; align-items: center; min-height: 2lh; font-size: 0.82rem; text-align: center }
+  header p { font-size: 0.82rem; line-height: 1rem; text-align: center }
   .group { flex: 100%; grid-template-columns: 5.2rem 1fr; align-items: center }
+  .group:nth-child(2) { flex: 50%; order: 1 }
+  footer button { order: 1; padding-inline: 0.6rem; font-size: 0.78rem }
   .title { font-size: 0.62rem; letter-spacing: 0.03em }
   .choices label { padding-inline: 0.2rem; font-size: 0.78rem }
 }
@@ -128,7 +129,7 @@ footer button:hover { background: var(--cream) }
   .cloth { grid-area: 1 / 2 / 3; border-block: none }
   .selvedge { padding: 0.4rem 0.6rem }
   header.selvedge { flex-direction: column; justify-content: start }
-  h1 { font-size: 0.92rem }
+  h1 { font-size: 1.1rem; text-align: center; white-space: normal }
   header p { font-size: 0.8rem; text-align: center }
   .group { flex: 100%; grid-template-columns: none }
   .choices label { padding-inline: 0.1rem; font-size: 0.7rem }

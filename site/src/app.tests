@@ -92,3 +92,43 @@ test "the repeat of cricketers gradually becomes a repeat of sheep" {
   wait(40s)
   expect tab.count(sheep) == figures
 }
+
+test "every place is on the screen, is big enough to touch, and stays put when play begins" {
+  set_time_limit(120s)
+  (width, height) = each((320, 640), (390, 780), (844, 370), (760, 1000), (1920, 1080))
+  tab = open_tab("/")
+  tab.resize(width, height)
+  wait(50ms)
+  cloth = tab.bounding_box(css(".cloth"))
+  places = tab.bounding_boxes(css(".surround"))
+  for place in places {
+    expect place.width > 44.0
+    expect cloth.x <= place.x and place.x + place.width <= F64(width)
+    expect cloth.y <= place.y and place.y + place.height <= min(cloth.y + cloth.height, F64(height))
+  }
+
+  expect not tab.overflows_horizontally(css("html"))
+  tab.press("a")
+  expect tab.bounding_boxes(css(".surround")) == places
+}
+
+test "the field waits while its tab is hidden" {
+  tab = open_tab("/")
+  tab.press("a")
+  tab.hide()
+  wait(5m)
+  tab.show()
+  wait(1s)
+  expect droning() == [] and taken_places(tab) == []
+}
+
+test "random play leaves the drones matching the sheep" {
+  set_time_limit(120s)
+  tab = open_tab("/")
+  tab.set_frame_rate(4)
+  tab.press("a")
+  wait(15s)
+  tab.run_random_steps(30)
+  wait(500ms)
+  expect droning() == taken_places(tab)
+}

@@ -28,6 +28,7 @@ view PlaceButton(at: Position, layout: Layout) {
     id="place-{at}"
     class="place"
     class.taken={@place.has_sheep()}
+    class.soloist={game.parts[at] == :solo}
     role="button"
     tabindex="0"
     aria-label="{place_names[at]}, {@note}, {@occupant}"

@@ -15,6 +15,6 @@ pub view Cap() {
   <g class="cap">
     <Block dye="rust" d="M-16 0C-17 -20 17 -20 16 0Z"/>
     <path class="cream" d="M-3 -14H3L5 -1H-5Z"/>
-    <path class="indigo" d="M-18 -2H17Q27 -1 29 5Q8 1 -18 3Z"/>
+    <path class="peak" d="M-18 -2H17Q27 -1 29 5Q8 1 -18 3Z"/>
   </g>
 }

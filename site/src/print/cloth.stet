@@ -7,6 +7,7 @@ import ./layout { Layout }
 import ./motif { Motif }
 
 const spacing = 88.0
+const grass = "M0 14V-14M-3 14Q-4 -4 -14 -10M3 14Q4 -4 14 -10M-7 14Q-11 4 -21 3M7 14Q11 4 21 3"
 
 type Figure { at: Point, facing: Int, resistance: Resistance }
 
@@ -27,6 +28,9 @@ pub view Ground(layout: Layout) {
       <circle class="pen" r="52" transform={layout.gate(at).translation()}/>
     }
     <path class="indigo" d={layout.boundary(0.0)}/>
+    for at in 0..place_count {
+      <path class="grass" d={grass} transform={layout.gate(at).translation()}/>
+    }
   </svg>
 }
 

@@ -27,8 +27,8 @@ const tall_places = [
 ]
 
 const tall_gates = [
-  (205, 640), (-320, 565), (355, 495), (-375, 365), (380, 270), (-385, 120),
-  (385, 0), (-375, -360), (355, -490), (-320, -560), (205, -635),
+  (205, 640), (-300, 535), (340, 470), (-375, 365), (380, 270), (-385, 120),
+  (385, 0), (-375, -360), (340, -470), (-300, -535), (205, -635),
 ]
 
 pub fn Layout.for_window(width: Int, height: Int) -> Layout {

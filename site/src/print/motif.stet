@@ -23,6 +23,11 @@ const ewe = Pose {
   stride: 4.0,
 }
 
+const v_neck = "M-5 -11L0 -3L5 -11M-6 8H6"
+
+const curls =
+  [Point(2.0, -11.0), Point(-6.0, 0.0), Point(2.0, 11.0)].map(at => curl(at, 3.2)).join("")
+
 pub view Motif(stage: Stage) {
   live change = F64(stage) / F64(last_stage)
   live pose = batsman + (ewe - batsman) * @change
@@ -44,16 +49,7 @@ pub view Motif(stage: Stage) {
     <g transform="{@pose.chest.translation()} rotate({10.0 + 80.0 * @change})">
       <path class="misprint ochre" d={@body}/>
       <path class="coat" d={@body}/>
-      <path
-        class="fine line"
-        d={
-          if stage == 0 {
-            "M-5 -11L0 -3L5 -11M-6 8H6"
-          } else {
-            curl(Point(-1.0, -7.0), 4.0) + curl(Point(-1.0, 8.0), 4.0)
-          }
-        }
-      />
+      <path class="fine line" d={if stage == 0 { v_neck } else { curls }}/>
     </g>
     <g transform="{@pose.head.translation()} rotate({40.0 * @change})">
       <path d={oval(Point {}, 7.0 + 5.0 * @change, 7.0)}/>
