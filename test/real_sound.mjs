@@ -1,0 +1,55 @@
+#!/usr/bin/env node
+// The page tests use a fake speaker. This listens to what the built page really sends to Chromium's.
+import { writeFileSync } from "node:fs"
+import { setTimeout as sleep } from "node:timers/promises"
+import { chromium, withPage } from "./support/chromium.mjs"
+
+// This runs in the page, and taps whatever is connected to the speakers.
+function eavesdrop() {
+  const connect = AudioNode.prototype.connect
+  AudioNode.prototype.connect = function (destination) {
+    const ear = new AnalyserNode(this.context, { fftSize: 32768, smoothingTimeConstant: 0 })
+    const wave = new Float32Array(ear.fftSize)
+    const spectrum = new Float32Array(ear.frequencyBinCount)
+    connect.call(this, ear)
+    window.heard = []
+    setInterval(() => {
+      ear.getFloatTimeDomainData(wave)
+      ear.getFloatFrequencyData(spectrum)
+      const hertz = (spectrum.indexOf(Math.max(...spectrum)) * ear.context.sampleRate) / ear.fftSize
+      const sheep = document.querySelectorAll(".taken").length
+      heard.push({ hertz, sheep, peak: Math.max(...wave) })
+    }, 50)
+    return connect.call(this, destination)
+  }
+}
+
+if (!chromium) {
+  writeFileSync(process.env.SKIP_FILE, "Chromium wasn't found.")
+  process.exit(0)
+}
+
+await withPage(eavesdrop, async (page) => {
+  const evaluate = async (expression) => (await page("Runtime.evaluate", { expression }))?.result.value
+
+  async function hear(what, test) {
+    const deadline = Date.now() + 60_000
+    while (!(await evaluate(`window.heard?.splice(0).some(${test})`))) {
+      if (Date.now() > deadline) throw new Error(`never heard ${what}`)
+      await sleep(100)
+    }
+    console.log(`heard ${what}`)
+  }
+
+  async function press(key, code) {
+    for (const type of ["keyDown", "keyUp"]) await page("Input.dispatchKeyEvent", { type, key, code })
+  }
+
+  await hear("silence", ({ peak }) => peak === 0)
+  await press("k", "KeyK")
+  await hear("the first key's B", (it) => it.peak > 0.1 && Math.abs(it.hertz - 490) < 5)
+  await hear("a sheep's low G", (it) => it.sheep > 0 && it.peak > 0.02 && Math.abs(it.hertz - 196) < 5)
+  await hear("the whole flock, softly", (it) => it.sheep === 11 && it.peak > 0.05 && it.peak < 0.6)
+  await press("Escape", "Escape")
+  await hear("silence after the dog", (it) => it.sheep === 0 && it.peak === 0)
+})

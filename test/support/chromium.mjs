@@ -1,0 +1,60 @@
+// Serves the built site on the loopback address, and drives Chromium over its debugging pipe.
+import { spawn } from "node:child_process"
+import { once } from "node:events"
+import { existsSync, mkdtempSync, readFileSync, rmSync } from "node:fs"
+import { createServer } from "node:http"
+import { tmpdir } from "node:os"
+import { delimiter, extname, join } from "node:path"
+
+const types = { ".html": "text/html", ".js": "text/javascript", ".css": "text/css" }
+
+export const chromium =
+  process.env.CHROME_PATH ||
+  process.env.PATH.split(delimiter).map((folder) => join(folder, "chromium")).find(existsSync)
+
+function serve(request, response) {
+  const file = join(process.env.SITE, request.url === "/" ? "index.html" : request.url)
+  if (!existsSync(file)) return response.writeHead(404).end()
+  response.writeHead(200, { "content-type": types[extname(file)] }).end(readFileSync(file))
+}
+
+function connect(browser) {
+  const waiting = []
+  let unread = ""
+  browser.stdio[4].setEncoding("utf8").on("data", (text) => {
+    const messages = (unread + text).split("\0")
+    unread = messages.pop()
+    for (const { id, result } of messages.map((json) => JSON.parse(json))) waiting[id]?.(result)
+  })
+  return (method, params, sessionId) =>
+    new Promise((resolve) => {
+      const id = waiting.push(resolve) - 1
+      browser.stdio[3].write(JSON.stringify({ id, method, params, sessionId }) + "\0")
+    })
+}
+
+// Runs `preload` in the page before its own script, and then passes `use` a way to send commands.
+export async function withPage(preload, use) {
+  const server = createServer(serve).listen(0, "127.0.0.1").unref()
+  const profile = mkdtempSync(join(tmpdir(), "sheep-"))
+  const flags = ["--headless", "--no-sandbox", "--mute-audio", "--remote-debugging-pipe"]
+  const browser = spawn(chromium, [...flags, `--user-data-dir=${profile}`], {
+    stdio: ["ignore", "ignore", "ignore", "pipe", "pipe"],
+    timeout: 180_000,
+  })
+  const exited = once(browser, "exit")
+  const send = connect(browser)
+  try {
+    const { targetId } = await send("Target.createTarget", { url: "about:blank" })
+    const { sessionId } = await send("Target.attachToTarget", { targetId, flatten: true })
+    const page = (method, params) => send(method, params, sessionId)
+    await page("Page.enable")
+    await page("Page.addScriptToEvaluateOnNewDocument", { source: `(${preload})()` })
+    await page("Page.navigate", { url: `http://127.0.0.1:${server.address().port}/` })
+    await use(page)
+  } finally {
+    send("Browser.close")
+    await exited
+    rmSync(profile, { recursive: true, force: true, maxRetries: 10 })
+  }
+}
