@@ -87,7 +87,12 @@
 .dog-wide { --run: 1200px }
 .dog-tall { --run: 700px }
 
-@keyframes dash { from { translate: calc(-1 * var(--run)) } to { translate: var(--run) } }
+@keyframes dash {
+  from { translate: calc(-1 * var(--run)); opacity: 0 }
+  10%, 90% { opacity: 1 }
+  to { translate: var(--run); opacity: 0 }
+}
+
 @keyframes turn { to { rotate: 1turn } }
 @keyframes ripple { from { scale: 1.1 } to { scale: 1.65; opacity: 0 } }
 @keyframes sway { from { rotate: -11deg } to { rotate: 7deg } }

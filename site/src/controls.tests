@@ -80,3 +80,15 @@ test "the dog silences the flock at once, and it stays away until the next ball"
   wait(4.2s)
   expect droning() == [0]
 }
+
+test "Escape calls the dog with the pointer on his button, and again while he's out" {
+  tab = leave_umpire_alone("Conducts")
+  tab.hover("Call the dog")
+  wait(1s)
+  tab.press("escape")
+  expect droning() == []
+  tab.press("a")
+  tab.press("escape")
+  wait(10s)
+  expect droning() == [] and tab.texts(css(".call")) == ["Play!"]
+}

@@ -27,7 +27,7 @@ pub fn throw_to(at: Position) {
   announce([at])
 }
 
-// The only way to silence the flock is to clear the field. The dog is out while this runs.
+// A sheep on the field has to sing, so quiet comes by clearing it. The dog is out while this runs.
 pub action call_dog() {
   restart if running
 
