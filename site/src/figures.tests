@@ -70,3 +70,12 @@ test "the umpire minds a cap for each sheep, and conducts once he has all eleven
   tab.press("a")
   expect tab.count(css(".umpire .cap")) == 10 and tab.count(css(".sings-hum")) == 10
 }
+
+test "the umpire points his bat after the ball" {
+  tab = open_tab("/")
+  tab.press("h")
+  expect tab.count(css(".bat[style*=' 0deg']")) == 1
+  tab.press("a")
+  expect tab.count(css(".bat[style*=' 96deg']")) == 1
+  expect tab.attribute(css(".arms"), "transform") == "scale(-1 1)"
+}

@@ -24,6 +24,7 @@ pub fn Innings.grazing(self) -> Size { @grazed_ms / 1000 }
 fn Innings.is_umpire_alone(self) -> Bool { @field.places.all(place => place.has_sheep()) }
 
 pub fn Innings.throw_to(edit self, at: Position) {
+  claim @has_begun
   claim @field.places[at] == (old @field.places[at]).after_catch()
   claim every other in 0..place_count {
     other == at or @field.places[other] == old @field.places[other]
@@ -42,6 +43,7 @@ pub fn Innings.interrupt_umpire(edit self) { @umpire.interrupt() }
 
 // Gives the place that the umpire hits a ball to, if he does.
 pub fn Innings.wait(edit self, elapsed: Elapsed, patience: Patience, habit: Habit) -> Position? {
+  claim @has_begun == old @has_begun
   claim every at in 0..place_count {
     if result == some(at) {
       not @has_sheep(at)
