@@ -12,6 +12,7 @@ fn taken_places(tab: BrowserTab) -> List<Int> {
 test "each key of the home row knocks its own note as it goes down" {
   tab = open_tab("/")
   for at, key in home_row {
+    expect tab.texts(css("#place-{at} .key")).join("").lower_ascii() == key
     tab.key_down(key)
     expect knocks() == List.filled_by(at + 1, note => note)
   }
@@ -45,7 +46,9 @@ test "circling on three notes gathers a chord of the other eight, and a throw ta
   }
 
   expect droning() == [0, 2, 3, 5, 6, 8, 9, 10]
+  expect tab.name_of(css("#place-5")) == "Point, G, sheep"
   tab.key_down("h")
+  expect tab.name_of(css("#place-5")) == "Point, G, fielder"
   expect droning() == [0, 2, 3, 6, 8, 9, 10] and taken_places(tab) == droning()
 }
 
