@@ -1,8 +1,7 @@
 #!/usr/bin/env node
 // The page tests use a fake speaker. This listens to what the built page really sends to Chromium's.
-import { writeFileSync } from "node:fs"
 import { setTimeout as sleep } from "node:timers/promises"
-import { chromium, withPage } from "./support/chromium.mjs"
+import { withPage } from "./support/chromium.mjs"
 
 // This runs in the page, and taps whatever is connected to the speakers.
 function eavesdrop() {
@@ -22,11 +21,6 @@ function eavesdrop() {
     }, 50)
     return connect.call(this, destination)
   }
-}
-
-if (!chromium) {
-  writeFileSync(process.env.SKIP_FILE, "Chromium wasn't found.")
-  process.exit(0)
 }
 
 await withPage(eavesdrop, async (page) => {

@@ -1,19 +1,21 @@
 // Serves the built site on the loopback address, and drives Chromium over its debugging pipe.
 import { spawn } from "node:child_process"
 import { once } from "node:events"
-import { existsSync, mkdtempSync, readFileSync, rmSync } from "node:fs"
+import { existsSync, mkdtempSync, readFileSync, rmSync, writeFileSync } from "node:fs"
 import { createServer } from "node:http"
 import { tmpdir } from "node:os"
 import { delimiter, extname, join } from "node:path"
 
 const types = { ".html": "text/html", ".js": "text/javascript", ".css": "text/css" }
 
-export const chromium =
+const chromium =
   process.env.CHROME_PATH ||
   process.env.PATH.split(delimiter).map((folder) => join(folder, "chromium")).find(existsSync)
 
+// The page only loads scripts from its own site, so the tests' recorder is served there too.
 function serve(request, response) {
-  const file = join(process.env.SITE, request.url === "/" ? "index.html" : request.url)
+  const folder = request.url === "/recorder.js" ? import.meta.dirname : process.env.SITE
+  const file = join(folder, request.url === "/" ? "index.html" : request.url)
   if (!existsSync(file)) return response.writeHead(404).end()
   response.writeHead(200, { "content-type": types[extname(file)] }).end(readFileSync(file))
 }
@@ -35,6 +37,8 @@ function connect(browser) {
 
 // Runs `preload` in the page before its own script, and then passes `use` a way to send commands.
 export async function withPage(preload, use) {
+  if (!chromium) return writeFileSync(process.env.SKIP_FILE, "Chromium wasn't found.")
+
   const server = createServer(serve).listen(0, "127.0.0.1").unref()
   const profile = mkdtempSync(join(tmpdir(), "sheep-"))
   const flags = ["--headless", "--no-sandbox", "--mute-audio", "--remote-debugging-pipe"]
