@@ -6,7 +6,9 @@ import { withPage } from "./support/chromium.mjs"
 // This runs in the page, and taps whatever is connected to the speakers.
 function eavesdrop() {
   const connect = AudioNode.prototype.connect
-  AudioNode.prototype.connect = function (destination) {
+  AudioNode.prototype.connect = function (destination, ...rest) {
+    if (!(destination instanceof AudioDestinationNode)) return connect.call(this, destination, ...rest)
+
     const ear = new AnalyserNode(this.context, { fftSize: 32768, smoothingTimeConstant: 0 })
     const wave = new Float32Array(ear.fftSize)
     const spectrum = new Float32Array(ear.frequencyBinCount)
@@ -46,4 +48,7 @@ await withPage(eavesdrop, async (page) => {
   await hear("the whole flock, softly", (it) => it.sheep === 11 && it.peak > 0.05 && it.peak < 0.6)
   await press("Escape", "Escape")
   await hear("silence after the dog", (it) => it.sheep === 0 && it.peak === 0)
+  await evaluate(`document.querySelectorAll("[name=tuning]")[2].click()`)
+  await press("k", "KeyK")
+  await hear("the same key's C in Evensong", (it) => it.peak > 0.1 && Math.abs(it.hertz - 523) < 5)
 })

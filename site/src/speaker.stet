@@ -1,7 +1,8 @@
 // Carries cues from the page to the mixer on the audio thread.
 import browser
 import sound
-import ./synth/mixer { Cue, Mixer }
+import ./synth/cable { Receiver, Sender, line_count }
+import ./synth/mixer { Cue }
 
 // This is a port so that a test can listen in.
 pub port Speaker {
@@ -16,41 +17,63 @@ pub port Speaker {
 pub data BrowserSpeaker {}
 
 pub BrowserSpeaker is Speaker {
-  fn connect(self) { relay_cues() }
-  fn is_connected(self) -> Bool { relay_cues.running }
+  fn connect(self) { keep_mixer() }
+  fn is_connected(self) -> Bool { keep_mixer.running }
   fn wake(self) { resume() }
-  fn play(self, cue: Cue) { hold(cue) }
+  fn play(self, cue: Cue) { send(cue) }
 }
 
 var audio: AudioContext? = none
 
-// The latest cue, with every knock that hasn't been sent yet.
-var latest = mixer.silence
+// The page's end of the cable, and what its lines were last set to.
+var lines: List<ConstantSourceNode> = []
+var sender = Sender()
+var levels = [0; line_count]
 
-fn hold(cue: Cue) {
-  @latest.tuning = cue.tuning
-  @latest.parts = cue.parts
-  @latest.knocks.extend(cue.knocks)
+// This mustn't wait for anything, since a page that's busy drawing may not come back for seconds.
+fn send(cue: Cue) {
+  before = replace(edit @levels, @sender.send(cue))
+  for i, line in @lines {
+    if @levels[i] != before[i] { line.offset.value = @levels[i] }
+  }
 }
 
 // This runs for as long as there can be sound.
-action relay_cues() {
+action keep_mixer() {
   skip if running
 
   if not window.supports("AudioContext") { return }
   context = AudioContext(latency_hint: :interactive)
   @audio = context
+  plug = lay_cable(context)
   rate = context.sample_rate
   var (node, kept) =
-    await sound.keep(context, () => Mixer(rate), Mixer.fill, channels: 2) else return
-  node.connect(context.destination)
+    await sound.keep(context, () => Receiver(rate), Receiver.fill, channels: line_count) else return
+  first_two = GainNode(
+    context,
+    channel_count: 2,
+    channel_count_mode: :explicit,
+    channel_interpretation: :discrete,
+  )
+  plug.connect(node).connect(first_two).connect(context.destination)
 
+  // If the mixer has panicked, so does this, and the page then says that it has no sound.
   loop {
-    cue = @latest
-    @latest.knocks = []
-    await kept.run((edit it) => it.follow(cue))
-    await until @latest != Cue { ..cue, knocks: [] }
+    await sleep(1s)
+    await kept.run(_ => {})
   }
+}
+
+fn lay_cable(context: AudioContext) -> AudioNode {
+  plug = ChannelMergerNode(context, number_of_inputs: line_count)
+  for i, level in @levels {
+    line = ConstantSourceNode(context, offset: level)
+    line.connect(plug, output: 0, input: i)
+    line.start()
+    @lines.push(line)
+  }
+
+  plug
 }
 
 action resume() {
