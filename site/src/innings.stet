@@ -21,7 +21,11 @@ pub fn Innings.has_sheep(self, at: Position) -> Bool { @field.places[at].has_she
 // The seconds that each sheep has spent on the field, all added up.
 pub fn Innings.grazing(self) -> Size { @grazed_ms / 1000 }
 
-fn Innings.is_umpire_alone(self) -> Bool { @field.places.all(place => place.has_sheep()) }
+fn Innings.is_umpire_alone(self) -> Bool {
+  claim result == (every at in 0..place_count { @has_sheep(at) })
+
+  @field.places.all(place => place.has_sheep())
+}
 
 pub fn Innings.throw_to(edit self, at: Position) {
   claim @has_begun
@@ -39,16 +43,29 @@ pub fn Innings.throw_to(edit self, at: Position) {
 }
 
 // He begins a new habit from its start.
-pub fn Innings.interrupt_umpire(edit self) { @umpire.interrupt() }
+pub fn Innings.interrupt_umpire(edit self) {
+  claim identical(self, Innings { ..old self, umpire: @umpire })
+
+  @umpire.interrupt()
+}
 
 // Gives the place that the umpire hits a ball to, if he does.
 pub fn Innings.wait(edit self, elapsed: Elapsed, patience: Patience, habit: Habit) -> Position? {
   claim @has_begun == old @has_begun
+  claim if not @has_begun { result is none and identical(self, old self) }
   claim every at in 0..place_count {
+    waited = (old @field.places[at]).after_wait(elapsed, patience)
     if result == some(at) {
-      not @has_sheep(at)
+      @field.places[at] == waited.after_catch() and not @has_sheep(at)
     } else if @has_begun {
-      @field.places[at] == (old @field.places[at]).after_wait(elapsed, patience)
+      @field.places[at] == waited
+    }
+  }
+
+  // No sheep ever goes without a ball, or without leaving her wool.
+  claim every at in 0..place_count {
+    if old @has_sheep(at) and not @has_sheep(at) {
+      result == some(at) and @field.places[at].wool == old @field.places[at].wool + 1
     }
   }
 
@@ -60,6 +77,9 @@ pub fn Innings.wait(edit self, elapsed: Elapsed, patience: Patience, habit: Habi
           (old @field.places[at]).after_wait(elapsed, patience).has_sheep()
         }))
   }
+
+  // Only a ball begins or ends an over.
+  claim if result is none { @umpire.is_mid_over() == old @umpire.is_mid_over() }
 
   if not @has_begun { return none }
   @grazed_ms += Int(elapsed) * @field.sheep_count()

@@ -57,3 +57,9 @@ test "the player's throw ends the umpire's over" {
   innings.throw_to(0)
   expect play_for(edit innings, 8_000, :plays_on) == []
 }
+
+test "the umpire's ball adds wool where it finds a sheep, and not where it finds a fielder" {
+  var innings = abandoned(:plays_on)
+  expect play_for(edit innings, 6_000, :plays_on) == [5, 7, 8, 9, 8, 7]
+  expect innings.field.places.map(place => place.wool) == [0, 0, 0, 0, 0, 1, 0, 1, 1, 1, 0]
+}
