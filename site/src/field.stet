@@ -65,6 +65,9 @@ pub type Field { pub readonly places: [Place; place_count] }
 pub fn Field.new() -> Field {
   claim every place in result.places { not place.has_sheep() and place.wool == 0 }
 
+  // Someone who has never had the ball gets from 1 to 2¼ times as long as a catch earns.
+  claim every place in result.places { 4 * full_grace <= 4 * place.grace <= 9 * full_grace }
+
   var places = [Place { grace: full_grace }; place_count]
   for at, turn in opening_turns {
     places[at] = Place { grace: full_grace + turn * full_grace / 8 }

@@ -13,8 +13,15 @@ pub type Innings {
 }
   // A browser allows no sound before the first key, so no sheep may come on before it.
   claim @has_begun or (every place in @field.places { not place.has_sheep() })
+  // Only time changes the cloth.
+  claim every method except [wait] { @grazed_ms == old @grazed_ms }
 
-pub fn Innings.new() -> Innings { Innings { field: Field(), umpire: Umpire() } }
+pub fn Innings.new() -> Innings {
+  claim not result.has_begun and result.grazing() == 0
+  claim every place in result.field.places { place.wool == 0 }
+
+  Innings { field: Field(), umpire: Umpire() }
+}
 
 pub fn Innings.has_sheep(self, at: Position) -> Bool { @field.places[at].has_sheep() }
 
@@ -81,6 +88,11 @@ pub fn Innings.wait(edit self, elapsed: Elapsed, patience: Patience, habit: Habi
   // Only a ball begins or ends an over.
   claim if result is none { @umpire.is_mid_over() == old @umpire.is_mid_over() }
 
+  // Each sheep grazes for as long as she's on the field, and nobody else does.
+  claim @grazed_ms - old @grazed_ms
+    == elapsed * (old @field.places).count(place => place.has_sheep())
+  claim if elapsed <= 1000 { 0 <= @grazing() - old @grazing() <= 11 }
+
   if not @has_begun { return none }
   @grazed_ms += Int(elapsed) * @field.sheep_count()
   @field.wait(elapsed, patience)
@@ -91,6 +103,13 @@ pub fn Innings.wait(edit self, elapsed: Elapsed, patience: Patience, habit: Habi
 
 pub fn Innings.duty(self, habit: Habit) -> Duty {
   claim if @is_umpire_alone() { result != :standing } else { result is :standing | :batting }
+  claim if @is_umpire_alone() {
+    match habit {
+      :conducts => result is :conducting(_)
+      :counts_sheep => result is :counting(_) | :asleep
+      :plays_on => result == :batting
+    }
+  }
 
   @umpire.duty(habit, @is_umpire_alone())
 }
@@ -98,6 +117,13 @@ pub fn Innings.duty(self, habit: Habit) -> Duty {
 // A note drones exactly when a sheep occupies its place, whatever the umpire is up to.
 pub fn Innings.parts(self, habit: Habit) -> [Part; place_count] {
   claim every at in 0..place_count { (result[at] != :silent) == @has_sheep(at) }
+
+  // A solo is loud, so there's only ever one, and the others make room for it.
+  claim every at in 0..place_count {
+    if result[at] == :solo {
+      every other in 0..place_count { other == at or result[other] == :chorus }
+    }
+  }
 
   duty = @duty(habit)
   var parts = [Part.silent; place_count]
