@@ -6,9 +6,15 @@ import ./keys
 import ./print/cloth { Ground, Repeat }
 import ./print/crackle { Crackle }
 import ./print/layout { Layout }
+import ./session { Session }
 import ./speaker { BrowserSpeaker, Speaker }
 
 with Speaker = BrowserSpeaker {}
+
+// No handler or task can change the field or the choices without a cue, or send a cue of its own.
+claim never uses Session.apply except [game.play]
+claim never uses Speaker.play except [game.play]
+claim never uses Session.new except [game.state]
 
 var shape = Layout.wide
 

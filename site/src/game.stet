@@ -1,64 +1,65 @@
-// The innings in progress. Every change to it goes through here, and ends by cueing the speaker.
-import ./field { Elapsed, Patience, Position }
-import ./innings { Innings }
+// The session in progress. Every change to it goes through `play`, which cues the speaker.
+import ./field { Patience, Position, place_count }
 import ./motion { Motion }
+import ./session { Choices, Move, Session }
 import ./speaker { Speaker }
-import ./synth/mixer { Cue }
 import ./tuning { Tuning }
 import ./umpire { Habit }
 
 const longest_frame_ms = 250
 
-pub data Choices { tuning: Tuning = :noon, patience: Patience = :polite, habit: Habit = :conducts }
-
-pub var choices = Choices {}
-pub var current = Innings()
+var state = Session()
 pub var movement = Motion {}
 pub var has_sound = true
 
+pub live choices = @state.choices
+pub live current = @state.innings
 pub live parts = @current.parts(@choices.habit)
 pub live duty = @current.duty(@choices.habit)
 pub live sheep_count = @current.field.sheep_count()
 pub live grazing = @current.grazing()
 
 pub fn throw_to(at: Position) {
+  claim before Speaker.play(_) { Speaker.wake called }
+  claim Speaker.play.calls.size == 1 and last Speaker.play(cue) returned _ and cue.knocks == [at]
+
   Speaker.wake()
-  @current.throw_to(at)
-  announce([at])
+  play(:throw_to(at))
 }
 
 // A sheep on the field has to sing, so quiet comes by clearing it. The dog is out while this runs.
 pub action call_dog() {
   restart if running
 
-  @current = Innings()
-  announce([])
+  play(:call_dog)
   await sleep(1.1s)
 }
 
-pub fn retune(tuning: Tuning) {
-  @choices.tuning = tuning
-  announce([])
-}
+pub fn retune(tuning: Tuning) { play(:choose(Choices { ..@choices, tuning })) }
 
-pub fn set_patience(patience: Patience) { @choices.patience = patience }
+pub fn set_patience(patience: Patience) { play(:choose(Choices { ..@choices, patience })) }
 
-pub fn set_habit(habit: Habit) {
-  @choices.habit = habit
-  @current.interrupt_umpire()
-  announce([])
-}
+pub fn set_habit(habit: Habit) { play(:choose(Choices { ..@choices, habit })) }
 
-fn announce(knocks: List<Position>) {
-  Speaker.play(Cue { tuning: @choices.tuning, parts: @parts, knocks })
+fn play(move: Move) {
+  claim Session.apply.calls.size == 1 and Speaker.play.calls.size == 1
+  claim after Session.apply(session, _) returned cue {
+    Speaker.play(cue) called and session.sounds_like(cue)
+  }
+
+  // So no sheep is ever left silent, and no fielder droning.
+  claim after Session.apply(session, _) returned _ {
+    last Speaker.play(cue) returned _
+      and (every at in 0..place_count {
+        (cue.parts[at] != :silent) == session.innings.has_sheep(at)
+      })
+  }
+
+  cue = @state.apply(move)
+  Speaker.play(cue)
   @has_sound = Speaker.is_connected()
-  for at in knocks { @movement.throw_to(at) }
-}
-
-fn pass_time(elapsed: Elapsed) {
-  ball = @current.wait(elapsed, @choices.patience, @choices.habit)
-  @movement.follow(@current.field, elapsed)
-  announce(if ball is some(at) { [at] } else { [] })
+  if move is :wait(elapsed) { @movement.follow(@current.field, elapsed) }
+  for at in cue.knocks { @movement.throw_to(at) }
 }
 
 // A hidden tab gets no frames, so the field waits for the player to come back.
@@ -69,7 +70,7 @@ task keep_time {
   var last_ms = (await Window.next_frame()).round()
   loop {
     now_ms = (await Window.next_frame()).round()
-    pass_time(u32((now_ms - last_ms).to_int_clamped(0, longest_frame_ms)))
+    play(:wait(u32((now_ms - last_ms).to_int_clamped(0, longest_frame_ms))))
     last_ms = now_ms
   }
 }

@@ -1,0 +1,65 @@
+// An innings and the player's choices, and what each move has the speaker play.
+import ./field { Elapsed, Patience, Position, place_count }
+import ./innings { Innings }
+import ./synth/mixer { Cue }
+import ./tuning { Tuning }
+import ./umpire { Habit }
+
+pub data Choices { tuning: Tuning = :noon, patience: Patience = :polite, habit: Habit = :conducts }
+
+pub type Move = throw_to(Position) | wait(Elapsed) | call_dog | choose(Choices)
+
+// Only `apply` changes it. Make any new change a move, so that the claims in app.stet cover it.
+pub type Session { pub readonly innings: Innings, pub readonly choices: Choices }
+
+pub fn Session.new() -> Session {
+  // A mixer that has had no cue yet is already right.
+  claim result.sounds_like(mixer.silence)
+
+  Session { innings: Innings(), choices: Choices {} }
+}
+
+pub spec fn Session.sounds_like(self, cue: Cue) -> Bool {
+  cue.parts == @innings.parts(@choices.habit) and cue.tuning == @choices.tuning
+}
+
+pub fn Session.apply(edit self, move: Move) -> Cue {
+  claim @sounds_like(result)
+  claim @choices == if move is :choose(choices) { choices } else { old @choices }
+  claim match move {
+    :throw_to(at) => result.knocks == [at] and @innings.has_begun
+    :wait(_) => result.knocks.size <= 1 and @innings.has_begun == old @innings.has_begun
+    :call_dog => result.knocks == [] and @innings == Innings()
+    :choose(_) => result.knocks == [] and @innings.has_begun == old @innings.has_begun
+  }
+
+  // Apart from the dog, only time and a knock change a place, and every knock is a catch.
+  claim if move != :call_dog {
+    every at, place in old @innings.field.places {
+      waited = match move {
+        :wait(elapsed) if @innings.has_begun => place.after_wait(elapsed, @choices.patience)
+        else => place
+      }
+
+      @innings.field.places[at] == if result.knocks.has(at) { waited.after_catch() } else { waited }
+    }
+  }
+
+  var knocks = List<Position>()
+  match move {
+    :throw_to(at) => {
+      @innings.throw_to(at)
+      knocks.push(at)
+    }
+    :wait(elapsed) => {
+      if @innings.wait(elapsed, @choices.patience, @choices.habit) is some(at) { knocks.push(at) }
+    }
+    :call_dog => @innings = Innings()
+    :choose(choices) => {
+      if choices.habit != @choices.habit { @innings.interrupt_umpire() }
+      @choices = choices
+    }
+  }
+
+  Cue { tuning: @choices.tuning, parts: @innings.parts(@choices.habit), knocks }
+}
