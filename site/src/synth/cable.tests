@@ -52,3 +52,17 @@ test "a stale level knocks nothing, then or afterward" {
   expect reader.read(stale).knocks == []
   expect reader.read(fresh).knocks == []
 }
+
+test "every level that a line can hold survives being a sample" {
+  set_time_limit(120s)
+  highest = Signal { tally: lap - 1, part: Part.all[part_count - 1] }.level()
+  for level in 0..=highest { expect level_of(F32(level)) == level }
+}
+
+test "a level that changes partway through a block is heard in that block" {
+  var sender = Sender(), receiver = Receiver(rate)
+  var block = List.filled((frame_count - 1) * line_count, F32(0.0))
+  for level in sender.send(knock_on(5, 1)) { block.push(F32(level)) }
+  receiver.fill(edit block)
+  expect block.any(sample => sample > 0.1)
+}

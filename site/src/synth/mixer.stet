@@ -10,6 +10,8 @@ import ./voice { Voice }
 // What the flock should sing from now on, and which notes to knock.
 pub data Cue { tuning: Tuning, parts: [Part; place_count], knocks: List<Position> = [] }
 
+pub fn Cue.knocks_on(self, at: Position) -> Size { @knocks.count(knock => knock == at) }
+
 pub const silence = Cue { tuning: :noon, parts: [Part.silent; place_count] }
 
 pub type Mixer {
