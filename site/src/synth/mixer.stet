@@ -22,6 +22,8 @@ pub type Mixer {
   knocks: List<Knock> = [],
   frames: List<Frame> = [],
 }
+  claim @voices.size == place_count
+  claim every method except [follow] { @cue == old @cue }
 
 // The notes rise from left to right, as they do on the green.
 fn pan_of(at: Position) -> Pan { Pan(0.15 + 0.07 * F64(at)) }
@@ -33,6 +35,14 @@ pub fn Mixer.new(rate: F64) -> Mixer {
 }
 
 pub fn Mixer.follow(edit self, cue: Cue) {
+  claim @cue == cue and identical(@voices, old @voices)
+
+  // Each knock is struck once on its own note, and none cuts another short.
+  claim identical(
+    @knocks,
+    old @knocks + cue.knocks.map(at => Knock(cue.tuning.hertz(at), pan_of(at), @rate)),
+  )
+
   for at in cue.knocks { @knocks.push(Knock(cue.tuning.hertz(at), pan_of(at), @rate)) }
   @cue = cue
 }
@@ -52,6 +62,16 @@ pub fn Mixer.fill(edit self, edit block: [F32]) {
 }
 
 fn Mixer.mix(edit self, frame_count: Int) {
+  // Each place in turn is given its own part to sing, on its own note.
+  claim Voice.add_to.calls.size == place_count
+  claim before Voice.add_to(voice, _, part, hertz, _) {
+    at = Voice.add_to.calls.size
+    at < place_count
+      and identical(voice, old @voices[at])
+      and part == old @cue.parts[at]
+      and identical(hertz, (old @cue.tuning).hertz(at))
+  }
+
   @frames.clear()
   @frames.grow_by(frame_count, Frame {})
   for at in 0..place_count {

@@ -37,6 +37,11 @@ pub fn Voice.new(pan: Pan, quirk: F64) -> Voice {
 }
 
 pub fn Voice.add_to(edit self, edit frames: [Frame], part: Part, hertz: F64, rate: F64) {
+  // Once she has faded, a sheep with no part adds nothing at all.
+  claim if part == :silent and old @presence == 0.0 {
+    identical(frames, old frames) and identical(self, old self)
+  }
+
   if @presence == 0.0 {
     if part == :silent { return }
     @draw_breath(hertz)
