@@ -1,4 +1,5 @@
 import ./listening { between, peak, rate, rms, strength_at }
+import ./recording { device_rates, record_take }
 
 // Gives what each ear hears after a cue.
 fn record_ears(edit mixer: Mixer, cue: Cue, ms: Int) -> (List<F64>, List<F64>) {
@@ -69,4 +70,27 @@ test "a forearm on the keys is turned down and not clipped, and then there's sil
   both = left + right
   expect peak(both) == 0.75 and both.count(sample => sample.abs() > 0.749) < 10
   expect peak(between(record(edit mixer, silence, 100), 50, 100)) == 0.0
+}
+
+test "on any device, a sheep fades in over a quarter of a second, and is gone in 50 ms" {
+  device_rate = each(device_rates)
+  var mixer = Mixer(device_rate), cue = silence
+  cue.parts[4] = :hum
+  mixer.follow(cue)
+  entry = record_take(edit mixer, device_rate)
+  expect 0.0 < entry.between(0, 25).peak() < 0.25 * entry.between(200, 300).peak()
+
+  mixer.follow(silence)
+  exit = record_take(edit mixer, device_rate)
+  expect exit.between(20, 30).peak() > 0.0 and exit.between(50, 300).peak() == 0.0
+}
+
+test "on any device, a knock is immediate, on its note and dry" {
+  (device_rate, tuning, at) = (each(device_rates), each(Tuning.all), each(0..11))
+  var mixer = Mixer(device_rate)
+  mixer.follow(Cue { ..silence, tuning, knocks: [at] })
+  tape = record_take(edit mixer, device_rate)
+  spectrum = tape.spectrum()
+  expect tape.between(0, 1).peak() > 0.15 and tape.between(280, 300).peak() < 0.015
+  expect spectrum.around(tuning.hertz(at)) > 0.9 * spectrum.above(0.0)
 }

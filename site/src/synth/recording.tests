@@ -37,3 +37,9 @@ pub fn Tape.peak(self) -> F64 { max(listening.peak(@left), listening.peak(@right
 pub fn Tape.rms(self) -> F64 { max(listening.rms(@left), listening.rms(@right)) }
 
 pub fn Tape.spectrum(self) -> Spectrum { Spectrum(@left, @right, @rate) }
+
+pub fn Tape.between(self, from_ms: Int, to_ms: Int) -> Tape {
+  frames_a_second = @rate.to_int_clamped()
+  (from, to) = (from_ms * frames_a_second / 1000, to_ms * frames_a_second / 1000)
+  Tape { rate: @rate, left: @left[from..to], right: @right[from..to] }
+}
