@@ -1,0 +1,72 @@
+#!/usr/bin/env node
+// A page test only has a US keyboard. This presses the home row of other layouts in Chromium.
+import assert from "node:assert/strict"
+import { setTimeout as sleep } from "node:timers/promises"
+import { withPage } from "./support/chromium.mjs"
+import { keys, row } from "./support/player.mjs"
+
+const layouts = {
+  French: "qsdfghjklmù",
+  Dvorak: "aoeuidhtns-",
+  Russian: "фывапролджэ",
+  German: "asdfghjklöä",
+}
+
+const [alt, ctrl, meta, shift] = [1, 2, 4, 8]
+
+// This runs in the page. With no frames, no ball lands and no sheep comes, however slow the machine.
+function stopTime() {
+  window.requestAnimationFrame = () => 0
+  addEventListener("keydown", (event) => (window.lastKey = event), true)
+}
+
+await withPage(stopTime, async (page) => {
+  const evaluate = async (expression) => (await page("Runtime.evaluate", { expression, returnByValue: true }))?.result.value
+  const all = (selector, read) => evaluate(`[...document.querySelectorAll("${selector}")].map(${read})`)
+  const labels = () => all(".key", (label) => label.textContent)
+  const balls = async () => (await all(".ball", () => 0)).length
+  const aim = async () => (await all(".umpire", (umpire) => umpire.innerHTML))[0]
+
+  // Gives the number of balls that the key throws.
+  async function press(code, key, options = {}) {
+    const before = await balls()
+    for (const type of ["keyDown", "keyUp"]) await page("Input.dispatchKeyEvent", { type, code, key, ...options })
+    return (await balls()) - before
+  }
+
+  const deadline = Date.now() + 60_000
+  while (!(await labels())?.length && Date.now() < deadline) await sleep(100)
+  const expected = [..."asdfghjkl;'"]
+  assert.deepEqual(await labels(), expected)
+
+  // The umpire's bat shows where the last ball went.
+  const aims = []
+  for (const at of row) {
+    await all(`#place-${at}`, (place) => place.dispatchEvent(new PointerEvent("pointerdown", { bubbles: true })))
+    aims.push(await aim())
+  }
+
+  for (const [name, letters] of Object.entries(layouts)) {
+    for (const at of row) {
+      assert.equal(await press(keys[at].code, letters[at]), 1)
+      assert.equal(aims.indexOf(await aim()), at)
+      assert.ok(await evaluate("lastKey.defaultPrevented"))
+      expected[at] = letters[at]
+      assert.deepEqual(await labels(), expected)
+    }
+    console.log(`ok: each ${name} key plays its place, and corrects just its own label`)
+  }
+
+  assert.equal(await press("Quote", "Ä", { modifiers: shift }), 1)
+  assert.equal(await press("Quote", "Dead"), 1)
+  assert.deepEqual(await labels(), expected)
+  console.log("ok: a shifted key and a dead key play, and leave the label alone")
+
+  assert.equal(await press("KeyQ", "a"), 0)
+  for (const modifiers of [alt, ctrl, meta]) {
+    assert.equal(await press("KeyL", "@", { modifiers }), 0)
+    assert.ok(await evaluate("!lastKey.defaultPrevented"))
+  }
+  assert.deepEqual(await labels(), expected)
+  console.log("ok: a French A, which is off the row, and the browser's shortcuts do nothing")
+})
