@@ -28,14 +28,16 @@ function eavesdrop() {
 await withPage(eavesdrop, async (page) => {
   const evaluate = async (expression) => (await page("Runtime.evaluate", { expression }))?.result.value
 
-  async function hear(what, test) {
+  async function until(what, expression) {
     const deadline = Date.now() + 60_000
-    while (!(await evaluate(`window.heard?.splice(0).some(${test})`))) {
-      if (Date.now() > deadline) throw new Error(`never heard ${what}`)
+    while (!(await evaluate(expression))) {
+      if (Date.now() > deadline) throw new Error(`never ${what}`)
       await sleep(100)
     }
-    console.log(`heard ${what}`)
+    console.log(what)
   }
+
+  const hear = (what, test) => until(`heard ${what}`, `window.heard?.splice(0).some(${test})`)
 
   async function press(key, code) {
     for (const type of ["keyDown", "keyUp"]) await page("Input.dispatchKeyEvent", { type, key, code })
@@ -51,4 +53,13 @@ await withPage(eavesdrop, async (page) => {
   await evaluate(`document.querySelectorAll("[name=tuning]")[2].click()`)
   await press("k", "KeyK")
   await hear("the same key's C in Evensong", (it) => it.peak > 0.1 && Math.abs(it.hertz - 523) < 5)
+
+  const alert = `document.querySelector("header [role=alert]")`
+  await until("saw no alert while there was sound", `!${alert}`)
+
+  // A page with no https has neither of these.
+  const source = "delete BaseAudioContext.prototype.audioWorklet; delete window.AudioWorkletNode"
+  await page("Page.addScriptToEvaluateOnNewDocument", { source })
+  await page("Page.reload")
+  await until("saw an alert with no audio thread", `${alert}?.textContent.startsWith("The sound couldn't start.")`)
 })

@@ -1,3 +1,4 @@
+import sim { always }
 import test_tabs { BrowserTab, css, open_tab, role, wait }
 import ./overhearing { FakeSpeaker, droning, knocks }
 
@@ -70,6 +71,16 @@ test "a place knocks once for a click, for Enter and for Space" {
   expect knocks() == [3, 7, 10]
 }
 
+test "Enter or Space, held on a place, knocks once" {
+  key = each("enter", "space")
+  tab = open_tab("/")
+  tab.focus("Cover, B, fielder")
+  tab.key_down(key)
+  tab.key_repeat(key)
+  tab.key_up(key)
+  expect knocks() == [7]
+}
+
 test "two fingers play a chord, and lifting them wakes the speaker and plays nothing more" {
   tab = open_tab("/")
   tab.finger_down(css(".green"), -655.0, 70.0, finger: 1)
@@ -123,6 +134,40 @@ test "the field waits while its tab is hidden" {
   tab.show()
   wait(1s)
   expect droning() == [] and taken_places(tab) == []
+}
+
+test "the sheep in a hidden tab hum on" {
+  tab = open_tab("/")
+  tab.set_frame_rate(10)
+  tab.press("a")
+  wait(9.3s)
+  tab.hide()
+  wait(5m)
+  expect droning() == [0, 3]
+}
+
+test "the drones match the picture after every event and frame, whichever control is used" {
+  set_time_limit(120s)
+  tab = open_tab("/")
+  tab.set_frame_rate(4)
+  always(
+    () => droning() == taken_places(tab),
+    () => {
+      tab.click("4 s")
+      tab.press("a")
+      wait(9.5s)
+      for control in ["Drizzle", "Counts sheep", "Plays on", "20 s"] {
+        tab.click(control)
+        wait(3s)
+      }
+
+      tab.press("s")
+      tab.click(css("#place-2"))
+      expect droning() == [0, 3, 4, 6, 10]
+      tab.press("escape")
+      expect droning() == []
+    },
+  )
 }
 
 test "random play leaves the drones matching the sheep" {

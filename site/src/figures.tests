@@ -79,3 +79,31 @@ test "the umpire points his bat after the ball" {
   expect tab.count(css(".bat[style*=' 96deg']")) == 1
   expect tab.attribute(css(".arms"), "transform") == "scale(-1 1)"
 }
+
+test "a fielder grows ears on his fourth return, and horns on his ninth" {
+  tab = open_tab("/")
+  tab.set_frame_rate(4)
+  tab.click("4 s")
+  for returns in 0..=13 {
+    tab.press("j")
+    expect tab.count(css("#fielder-6 .tuft")) == min(returns, 12)
+    expect tab.count(css("#fielder-6 .black-wool")) == Int(returns >= 4)
+    expect tab.count(css("#fielder-6 .horn")) == 2 * Int(returns >= 9)
+    wait(4.5s)
+  }
+}
+
+test "the umpire's balls fly too, and each sheep that they find leaves one tuft" {
+  tab = open_tab("/")
+  tab.set_frame_rate(10)
+  tab.click("4 s")
+  tab.click("Plays on")
+  tab.press("a")
+  wait(11s)
+  expect tab.count(css(".ball")) == 0
+  wait(700ms)
+  expect tab.count(css(".ball")) == 1
+  wait(3s)
+  for at in [5, 7, 8, 9] { expect tab.count(css("#fielder-{at} .tuft")) == 1 }
+  expect tab.count(css(".tuft")) == 4
+}
