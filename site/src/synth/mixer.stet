@@ -29,6 +29,8 @@ pub type Mixer {
 fn pan_of(at: Position) -> Pan { Pan(0.15 + 0.07 * F64(at)) }
 
 pub fn Mixer.new(rate: F64) -> Mixer {
+  claim result.cue == silence and identical(result.limiter, Limiter(rate))
+
   // Steps of the golden ratio give neighbours very different quirks.
   voices = List.filled_by(place_count, at => Voice(pan_of(at), (0.618 * F64(at)).floor_mod(1.0)))
   Mixer { rate, cue: silence, voices, limiter: Limiter(rate) }

@@ -91,6 +91,6 @@ test "on any device, a knock is immediate, on its note and dry" {
   mixer.follow(Cue { ..silence, tuning, knocks: [at] })
   tape = record_take(edit mixer, device_rate)
   spectrum = tape.spectrum()
-  expect tape.between(0, 1).peak() > 0.15 and tape.between(280, 300).peak() < 0.015
+  expect tape.between(0, 1).peak() > 0.15 and 0.005 < tape.between(280, 300).peak() < 0.015
   expect spectrum.around(tuning.hertz(at)) > 0.9 * spectrum.above(0.0)
 }
