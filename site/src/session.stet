@@ -33,6 +33,9 @@ pub fn Session.apply(edit self, move: Move) -> Cue {
     :choose(_) => result.knocks == [] and @innings.has_begun == old @innings.has_begun
   }
 
+  // The page never plays by itself unless it's been asked to.
+  claim result.knocks == [] or move is :throw_to(_) or @choices.habit == :plays_on
+
   // Apart from the dog, only time and a knock change a place, and every knock is a catch.
   claim if move != :call_dog {
     every at, place in old @innings.field.places {
