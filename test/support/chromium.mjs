@@ -5,6 +5,7 @@ import { existsSync, mkdtempSync, readFileSync, rmSync, writeFileSync } from "no
 import { createServer } from "node:http"
 import { tmpdir } from "node:os"
 import { delimiter, extname, join } from "node:path"
+import { setTimeout as sleep } from "node:timers/promises"
 
 const types = { ".html": "text/html", ".js": "text/javascript", ".css": "text/css" }
 
@@ -35,10 +36,24 @@ function connect(browser) {
     })
 }
 
+// The scripts are started side by side, and one's browser can starve another's audio thread. So they
+// take turns to hold a port, which is freed however a script ends. If some other program has it, they
+// go ahead after five minutes.
+async function waitForTurn() {
+  for (const deadline = Date.now() + 300_000; Date.now() < deadline; await sleep(200)) {
+    try {
+      return await once(createServer().listen(19611, "127.0.0.1").unref(), "listening")
+    } catch (error) {
+      if (error.code !== "EADDRINUSE") throw error
+    }
+  }
+}
+
 // Runs `preload` in the page before its own script, and then passes `use` a way to send commands.
 export async function withPage(preload, use) {
   if (!chromium) return writeFileSync(process.env.SKIP_FILE, "Chromium wasn't found.")
 
+  await waitForTurn()
   const server = createServer(serve).listen(0, "127.0.0.1").unref()
   const profile = mkdtempSync(join(tmpdir(), "sheep-"))
   const flags = ["--headless", "--no-sandbox", "--mute-audio", "--remote-debugging-pipe"]
