@@ -8,7 +8,7 @@ import { keys, row } from "./support/player.mjs"
 
 const seeds = process.argv.length > 2 ? process.argv.slice(2).map(Number) : [1, 2]
 
-await withOutages(async ({ evaluate, until, press, reload, listen, faultsUnlessHeard }) => {
+await withOutages(async ({ evaluate, until, press, touch, reload, listen, faultsUnlessHeard }) => {
   for (const at of row) await press(at)
   await evaluate("release()")
   await listen()
@@ -33,6 +33,11 @@ await withOutages(async ({ evaluate, until, press, reload, listen, faultsUnlessH
       await loadMixer()
       await press(...first)
       return first
+    },
+    async "the first touches have to wait for a finger to lift"() {
+      await loadMixer()
+      await touch([1, 5, 8], 300)
+      return [1, 5, 8]
     },
     async "the mixer is slow to download"(first, _, play) {
       await play()

@@ -23,7 +23,15 @@ pub BrowserSpeaker is Speaker {
   fn play(self, cue: Cue) { send(cue) }
 }
 
+// The keys of a chord can be this far apart, and still all wait for the sound to wake.
+const waking_chord = 250ms
+
+// When the sound was asked to wake, and where its own clock had stopped. It isn't allowed to while
+// the very first touch is still down.
+type Waking { began: MonotonicTime, stopped_at: F64, is_allowed: Bool }
+
 var audio: AudioContext? = none
+var waking: Waking? = none
 
 // The page's end of the cable, and what its lines were last set to.
 var lines: List<ConstantSourceNode> = []
@@ -32,10 +40,22 @@ var levels = [0; line_count]
 
 // This mustn't wait for anything, since a page that's busy drawing may not come back for seconds.
 fn send(cue: Cue) {
-  before = replace(edit @levels, @sender.send(cue))
+  audible = if can_knock() { cue } else { Cue { ..cue, knocks: [] } }
+  before = replace(edit @levels, @sender.send(audible))
   for i, line in @lines {
     if @levels[i] != before[i] { line.offset.value = @levels[i] }
   }
+}
+
+// The cable keeps each knock until it's read, so any that can't be heard would land in one thud.
+fn can_knock() -> Bool {
+  context = @audio else return false
+  if @lines.is_empty() { return false }
+  if context.state == :running { return true }
+  Waking { began, stopped_at, .. } = @waking else return false
+
+  // A busy page learns the new state late, but can see at once that the sound's clock is moving.
+  Clock.monotonic() - began < waking_chord or context.current_time > stopped_at
 }
 
 // This runs for as long as there can be sound.
@@ -45,7 +65,6 @@ action keep_mixer() {
   if not window.supports("AudioContext") { return }
   context = AudioContext(latency_hint: :interactive)
   @audio = context
-  plug = lay_cable(context)
   rate = context.sample_rate
   var (node, kept) =
     await sound.keep(context, () => Receiver(rate), Receiver.fill, channels: line_count) else return
@@ -55,7 +74,7 @@ action keep_mixer() {
     channel_count_mode: :explicit,
     channel_interpretation: :discrete,
   )
-  plug.connect(node).connect(first_two).connect(context.destination)
+  lay_cable(context).connect(node).connect(first_two).connect(context.destination)
 
   // If the mixer has panicked, so does this, and the page then says that it has no sound.
   loop {
@@ -80,5 +99,13 @@ action resume() {
   overlap if running
 
   context = @audio else return
-  if context.state != :running { await context.resume() }
+  if context.state == :running { return }
+  if @waking?.is_allowed != true {
+    is_allowed =
+      not navigator.supports("userActivation") or navigator.user_activation.has_been_active
+    @waking = Waking { began: Clock.monotonic(), stopped_at: context.current_time, is_allowed }
+  }
+
+  await context.resume()
+  @waking = none
 }

@@ -65,6 +65,18 @@ export const withOutages = (use) =>
       await page("Runtime.evaluate", { expression, userGesture: true })
     }
 
+    // The fingers go down one by one, and lift together.
+    async function touch(chord, gapMs) {
+      const touchPoints = []
+      for (const at of chord) {
+        const { x, y, width, height } = await evaluate(`document.querySelector("#place-${at} .surround").getBoundingClientRect().toJSON()`)
+        touchPoints.push({ id: at, x: x + width / 2, y: y + height / 2 })
+        await page("Input.dispatchTouchEvent", { type: "touchStart", touchPoints })
+        await sleep(gapMs)
+      }
+      await page("Input.dispatchTouchEvent", { type: "touchEnd", touchPoints: [] })
+    }
+
     // This leaves a fresh page waiting for its mixer.
     async function reload() {
       await evaluate("window.isDownloading = false")
@@ -91,5 +103,5 @@ export const withOutages = (use) =>
     }
 
     await until("window.isDownloading")
-    await use({ evaluate, until, press, reload, listen, faultsUnlessHeard })
+    await use({ evaluate, until, press, touch, reload, listen, faultsUnlessHeard })
   })
