@@ -1,5 +1,6 @@
 #!/usr/bin/env node
 // The page tests use a fake speaker. This listens to what the built page really sends to Chromium's.
+import assert from "node:assert/strict"
 import { setTimeout as sleep } from "node:timers/promises"
 import { withPage } from "./support/chromium.mjs"
 
@@ -23,6 +24,10 @@ function eavesdrop() {
     }, 50)
     return connect.call(this, destination)
   }
+}
+
+function loseDownload() {
+  AudioWorklet.prototype.addModule = () => Promise.reject(new DOMException("", "AbortError"))
 }
 
 await withPage(eavesdrop, async (page) => {
@@ -56,6 +61,11 @@ await withPage(eavesdrop, async (page) => {
 
   const alert = `document.querySelector("header [role=alert]")`
   await until("saw no alert while there was sound", `!${alert}`)
+
+  await page("Page.addScriptToEvaluateOnNewDocument", { source: `(${loseDownload})()` })
+  await page("Page.reload")
+  await until("saw an alert after a failed download", `${alert} !== null`)
+  assert.match(await evaluate(`${alert}.textContent`), /reload/)
 
   // A page with no https has neither of these.
   const source = "delete BaseAudioContext.prototype.audioWorklet; delete window.AudioWorkletNode"
