@@ -8,6 +8,7 @@ import { withPage } from "./support/chromium.mjs"
 function eavesdrop() {
   const connect = AudioNode.prototype.connect
   AudioNode.prototype.connect = function (destination, ...rest) {
+    if (this instanceof ConstantSourceNode) window.tuningLine = this
     if (!(destination instanceof AudioDestinationNode)) return connect.call(this, destination, ...rest)
 
     const ear = new AnalyserNode(this.context, { fftSize: 32768, smoothingTimeConstant: 0 })
@@ -26,8 +27,11 @@ function eavesdrop() {
   }
 }
 
-function loseDownload() {
-  AudioWorklet.prototype.addModule = () => Promise.reject(new DOMException("", "AbortError"))
+// These run in the page too. Each stops the sound sooner than the last.
+const mishaps = {
+  "a failed download": () => (AudioWorklet.prototype.addModule = () => Promise.reject(new DOMException("", "AbortError"))),
+  "no https": () => delete BaseAudioContext.prototype.audioWorklet && delete window.AudioWorkletNode,
+  "an old browser": () => delete window.AudioContext,
 }
 
 await withPage(eavesdrop, async (page) => {
@@ -62,14 +66,17 @@ await withPage(eavesdrop, async (page) => {
   const alert = `document.querySelector("header [role=alert]")`
   await until("saw no alert while there was sound", `!${alert}`)
 
-  await page("Page.addScriptToEvaluateOnNewDocument", { source: `(${loseDownload})()` })
-  await page("Page.reload")
-  await until("saw an alert after a failed download", `${alert} !== null`)
-  assert.match(await evaluate(`${alert}.textContent`), /reload/)
+  async function expectAlert(cause) {
+    await until(`saw an alert for ${cause}`, `!window.isStale && ${alert} !== null`)
+    assert.equal(await evaluate(`${alert}.textContent`), "There's no sound. Try reloading, in a recent browser and at an https address.")
+    await evaluate("window.isStale = true")
+  }
 
-  // A page with no https has neither of these.
-  const source = "delete BaseAudioContext.prototype.audioWorklet; delete window.AudioWorkletNode"
-  await page("Page.addScriptToEvaluateOnNewDocument", { source })
-  await page("Page.reload")
-  await until("saw an alert with no audio thread", `${alert}?.textContent.startsWith("The sound couldn't start.")`)
+  await evaluate("tuningLine.offset.value = 99")
+  await expectAlert("a mixer that panics in mid-play")
+  for (const [cause, mishap] of Object.entries(mishaps)) {
+    await page("Page.addScriptToEvaluateOnNewDocument", { source: `(${mishap})()` })
+    await page("Page.reload")
+    await expectAlert(cause)
+  }
 })
