@@ -37,7 +37,7 @@ view Page() {
         </p>
       } else {
         <p role="alert">
-          "The sound couldn't start. It needs a recent browser and an https address."
+          "There's no sound. Try reloading, in a recent browser and at an https address."
         </p>
       }
     </header>

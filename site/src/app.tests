@@ -56,7 +56,7 @@ test "circling on three notes gathers a chord of the other eight, and a throw ta
 test "the page says so if the sound can't start" with Speaker = FakeSpeaker { is_working: false } {
   tab = open_tab("/")
   wait(100ms)
-  expect tab.has_text(role(:alert), "The sound couldn't start.")
+  expect tab.has_text(role(:alert), "There's no sound.")
 }
 
 test "a place knocks once for a click, for Enter and for Space" {
