@@ -4,21 +4,90 @@ import { setTimeout as sleep } from "node:timers/promises"
 import { withPage } from "./support/chromium.mjs"
 import { report } from "./support/judge.mjs"
 
-// This runs in the page.
-function stopTime() {
-  window.requestAnimationFrame = () => (window.hasStarted = 1)
+const schemes = {
+  "the page's colours": [],
+  "light high contrast": [{ name: "forced-colors", value: "active" }],
+  "dark high contrast": [{ name: "forced-colors", value: "active" }, { name: "prefers-color-scheme", value: "dark" }],
 }
 
-await withPage(stopTime, async (page) => {
-  const evaluate = async (expression) => (await page("Runtime.evaluate", { expression, returnByValue: true }))?.result.value
+// This runs in the page. Nothing is animated, and the field's time stops at the umpire's first solo.
+function keepStill() {
+  const sheet = new CSSStyleSheet()
+  sheet.replaceSync("* { animation: none !important; transition: none !important }")
+  document.adoptedStyleSheets = [sheet]
+
+  const nextFrame = requestAnimationFrame
+  window.fieldMs = 0
+  window.requestAnimationFrame = (draw) => document.querySelector(".soloist") || nextFrame(() => draw((fieldMs += 250)))
+}
+
+// This runs in the page too. A mere repaint shifts some edges a little, which doesn't count.
+async function clearlyChangedPixels(...pictures) {
+  const [a, b] = await Promise.all(
+    pictures.map(async (picture) => {
+      const bitmap = await createImageBitmap(new Blob([Uint8Array.from(atob(picture), (byte) => byte.charCodeAt(0))]))
+      const pen = new OffscreenCanvas(bitmap.width, bitmap.height).getContext("2d")
+      pen.drawImage(bitmap, 0, 0)
+      return pen.getImageData(0, 0, bitmap.width, bitmap.height).data
+    }),
+  )
+  return a.filter((green, i) => i % 4 === 1 && Math.abs(green - b[i]) > 80).length
+}
+
+await withPage(keepStill, async (page) => {
+  const evaluate = async (expression) =>
+    (await page("Runtime.evaluate", { expression, awaitPromise: true, returnByValue: true }))?.result.value
   const picture = async () => (await page("Page.captureScreenshot", { optimizeForSpeed: true })).data
+  const lookAlike = async (a, b) => !((await evaluate(`(${clearlyChangedPixels})("${a}", "${b}")`)) > 100)
+  const count = (selector) => evaluate(`document.querySelectorAll("${selector}").length`)
 
-  const deadline = Date.now() + 60_000
-  while (!(await evaluate("window.hasStarted")) && Date.now() < deadline) await sleep(100)
+  async function until(expression) {
+    const deadline = Date.now() + 60_000
+    while (!(await evaluate(expression))) {
+      if (Date.now() > deadline) throw new Error(`waited too long for ${expression}`)
+      await sleep(100)
+    }
+  }
 
-  await page("Emulation.setEmulatedMedia", { features: [{ name: "forced-colors", value: "active" }] })
-  await sleep(500)
-  const before = await picture()
-  await evaluate(`document.querySelector("[name=patience]").click()`)
-  report("in high contrast, the chosen patience shows", (await picture()) === before ? ["4 s looks just like 8 s"] : [])
+  async function press(key, code, windowsVirtualKeyCode) {
+    for (const type of ["keyDown", "keyUp"]) await page("Input.dispatchKeyEvent", { type, key, code, windowsVirtualKeyCode })
+  }
+
+  async function unseenChoices() {
+    const faults = []
+    for (const group of ["tuning", "patience", "habit"]) {
+      const looks = []
+      for (let i = (await count(`[name=${group}]`)) - 1; i >= 0; i--) {
+        await evaluate(`document.querySelectorAll("[name=${group}]")[${i}].click()`)
+        const box = await evaluate(`document.querySelector("footer").getBoundingClientRect().toJSON()`)
+        looks.push((await page("Page.captureScreenshot", { clip: { ...box, scale: 1 } })).data)
+      }
+      for (const [i, look] of looks.entries()) {
+        if (await lookAlike(look, looks.at(i - 1))) faults.push(`the chosen ${group} doesn't show`)
+      }
+    }
+    return faults
+  }
+
+  async function unseenFocus() {
+    const faults = []
+    await evaluate("document.activeElement.blur()")
+    const unfocused = await picture()
+    await evaluate(`document.querySelector(".place").focus()`)
+    for (let stop = 0; stop < (await count(".place, :checked, button")); stop++) {
+      if (stop > 0) await press("Tab", "Tab", 9)
+      if (await lookAlike(await picture(), unfocused)) faults.push(`the focus doesn't show at stop ${stop}`)
+    }
+    await evaluate("document.activeElement.blur()")
+    if (!(await lookAlike(await picture(), unfocused))) faults.push("the page didn't keep still")
+    return faults
+  }
+
+  await until("window.fieldMs > 0")
+  await press("a", "KeyA")
+  await until(`document.querySelector(".soloist") !== null`)
+  for (const [name, features] of Object.entries(schemes)) {
+    await page("Emulation.setEmulatedMedia", { features })
+    report(`in ${name}, each choice and the focus show`, [...(await unseenChoices()), ...(await unseenFocus())])
+  }
 })
