@@ -41,7 +41,7 @@
 .place:focus-visible .surround { stroke: var(--cream); stroke-width: 6 }
 .groove { fill: none; stroke: var(--rust); stroke-width: 5; stroke-opacity: 0.3 }
 .flower { animation: turn 50s linear infinite; transition: scale 0.25s }
-.soloist .flower { scale: 1.2 }
+.soloist:not(:focus-visible) .flower { scale: 1.2 }
 .ripple { fill: none; stroke: var(--ochre); stroke-width: 4; stroke-dasharray: 14 9.04; pointer-events: none; animation: ripple 2.6s linear infinite }
 
 .tag rect { fill: var(--indigo); stroke: var(--cream); stroke-width: 2 }

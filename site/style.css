@@ -96,6 +96,10 @@ footer.selvedge { flex-wrap: wrap; align-items: end; justify-content: center; co
 .choices label:has(:checked) { color: var(--cream); background: var(--indigo) }
 .choices label:has(:focus-visible) { z-index: 1; outline: 3px solid var(--rust) }
 
+@media (forced-colors: active) {
+  .choices label:has(:checked) { forced-color-adjust: none; color: HighlightText; background: Highlight; outline-color: CanvasText }
+}
+
 footer button {
   height: auto;
   min-height: 0;
