@@ -92,3 +92,12 @@ test "Escape calls the dog with the pointer on his button, and again while he's 
   wait(10s)
   expect droning() == [] and tab.texts(css(".call")) == ["Play!"]
 }
+
+test "a keyboard player is told what the dog does, and his key" {
+  tab = open_tab("/")
+  tab.focus("Conducts")
+  expect not tab.is_visible("Clear the field and start again (Esc)")
+  tab.press("tab")
+  expect tab.is_focused("Call the dog")
+  expect tab.is_visible("Clear the field and start again (Esc)")
+}
