@@ -93,11 +93,16 @@ test "Escape calls the dog with the pointer on his button, and again while he's 
   expect droning() == [] and tab.texts(css(".call")) == ["Play!"]
 }
 
-test "a keyboard player is told what the dog does, and his key" {
+test "every tip that a mouse can find is shown to the keyboard too" {
   tab = open_tab("/")
-  tab.focus("Conducts")
   expect not tab.is_visible("Clear the field and start again (Esc)")
-  tab.press("tab")
-  expect tab.is_focused("Call the dog")
-  expect tab.is_visible("Clear the field and start again (Esc)")
+  var tips = List<Text>()
+  for _ in 0..tab.count(css(".place, :checked, button")) {
+    tab.press("tab")
+    tip = tab.attribute(css(":focus"), "title") else continue
+    if tab.is_visible(tip) { tips.push(tip) }
+  }
+
+  expect tips.size == tab.count(css("[title], svg title"))
+  expect tips.has("Clear the field and start again (Esc)")
 }
