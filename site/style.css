@@ -101,6 +101,7 @@ footer.selvedge { flex-wrap: wrap; align-items: end; justify-content: center; co
 }
 
 footer button {
+  position: relative;
   height: auto;
   min-height: 0;
   padding: 0.25rem 1rem;
@@ -115,6 +116,23 @@ footer button {
 }
 
 footer button:hover { background: var(--cream) }
+
+/* A browser only shows a title to the mouse, so this shows it to the keyboard. */
+.tip {
+  display: none;
+  position: absolute;
+  inset: auto -2px calc(100% + 0.6rem);
+  padding: 0.3rem;
+  font-size: 0.78rem;
+  font-weight: 400;
+  line-height: 1.2;
+  white-space: normal;
+  background: var(--cream);
+  border: 2px solid;
+  pointer-events: none;
+}
+
+:focus-visible > .tip { display: block }
 
 @media (max-width: 640px) {
   .selvedge { padding: 0.4rem 0.7rem }

@@ -4,6 +4,8 @@ import ./game
 import ./tuning { Tuning }
 import ./umpire { Habit }
 
+const dog_tip = "Clear the field and start again (Esc)"
+
 pub view Controls() {
   <footer class="selvedge">
     <Group title="Tuning">
@@ -36,14 +38,24 @@ pub view Controls() {
         />
       }
     </Group>
-    <button
-      aria-keyshortcuts="Escape"
-      title="Clear the field and start again (Esc)"
-      on.click={game.call_dog()}
-    >
-      "Call the dog"
-    </button>
+    <DogButton/>
   </footer>
+}
+
+// The focus stays where it is during play, so the next key puts the tip away.
+view DogButton() {
+  var has_tip = true
+
+  <button
+    aria-keyshortcuts="Escape"
+    title={dog_tip}
+    on.click={game.call_dog()}
+    on.focus={@has_tip = true}
+    on.keydown={@has_tip = false}
+  >
+    "Call the dog"
+    if @has_tip { <span class="tip" aria-hidden="true">{dog_tip}</span> }
+  </button>
 }
 
 view Group(title: Str, children: view()) {

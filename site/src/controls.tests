@@ -106,3 +106,11 @@ test "every tip that a mouse can find is shown to the keyboard too" {
   expect tips.size == tab.count(css("[title], svg title"))
   expect tips.has("Clear the field and start again (Esc)")
 }
+
+test "the dog's tip gets out of the way of play" {
+  tab = open_tab("/")
+  tab.press_in("Conducts", "tab")
+  expect tab.is_visible(css(".tip"))
+  tab.press("s")
+  expect knocks() == [1] and not tab.is_visible(css(".tip"))
+}
