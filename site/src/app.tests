@@ -126,6 +126,14 @@ test "every place is on the screen, is big enough to touch, and stays put when p
   expect tab.bounding_boxes(css(".surround")) == places
 }
 
+test "a laptop that's zoomed to 400% still has a green" {
+  set_time_limit(120s)
+  tab = open_tab("/")
+  tab.resize(320, 180)
+  wait(50ms)
+  expect tab.bounding_box(css(".cloth")).height > 100.0
+}
+
 test "the field waits while its tab is hidden" {
   tab = open_tab("/")
   tab.press("a")
