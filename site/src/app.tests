@@ -126,12 +126,27 @@ test "every place is on the screen, is big enough to touch, and stays put when p
   expect tab.bounding_boxes(css(".surround")) == places
 }
 
-test "a laptop that's zoomed to 400% still has a green" {
+// These sizes lie on each side of every change of layout.
+test "in any window, however far it's zoomed, each place can be seen and pointed at" {
   set_time_limit(120s)
   tab = open_tab("/")
-  tab.resize(320, 180)
-  wait(50ms)
-  expect tab.bounding_box(css(".cloth")).height > 100.0
+  tab.set_frame_rate(4)
+  for width in [320, 426, 559, 560, 640, 641, 1280] {
+    for height in [120, 180, 256, 355, 356, 500, 501, 720] {
+      tab.resize(width, height)
+      wait(50ms)
+      cloth = tab.bounding_box(css(".cloth"))
+      for place in tab.bounding_boxes(css(".surround")) {
+        expect place.width >= 24.0
+        expect cloth.x <= place.x and place.x + place.width <= F64(width)
+        expect cloth.y <= place.y and place.y + place.height <= cloth.y + cloth.height
+      }
+
+      controls = tab.bounding_box(css("footer"))
+      expect controls.y >= cloth.y + cloth.height or controls.x + controls.width <= cloth.x
+      expect not tab.overflows_horizontally(css("html"))
+    }
+  }
 }
 
 test "the field waits while its tab is hidden" {
