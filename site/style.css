@@ -13,11 +13,12 @@
   --font-heading: var(--font-sans);
 }
 
+/* In a window that's too short for the green, the page scrolls. */
 main {
   position: relative;
   display: grid;
-  grid-template: auto minmax(0, 1fr) auto / minmax(0, 1fr);
-  height: 100dvh;
+  grid-template: auto minmax(11rem, 1fr) auto / minmax(0, 1fr);
+  min-height: 100dvh;
   color: var(--indigo);
   background: var(--cream);
 }

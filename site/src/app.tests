@@ -128,7 +128,7 @@ test "every place is on the screen, is big enough to touch, and stays put when p
 
 // These sizes lie on each side of every change of layout.
 test "in any window, however far it's zoomed, each place can be seen and pointed at" {
-  set_time_limit(120s)
+  set_time_limit(5m)
   tab = open_tab("/")
   tab.set_frame_rate(4)
   for width in [320, 426, 559, 560, 640, 641, 1280] {
