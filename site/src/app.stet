@@ -1,5 +1,6 @@
 import ./commentary
 import ./controls { Controls }
+import ./field { Field }
 import ./game
 import ./green { Green }
 import ./keys
@@ -15,6 +16,9 @@ with Speaker = BrowserSpeaker {}
 claim never uses Session.apply except [game.play]
 claim never uses Speaker.play except [game.play]
 claim never uses Session.new except [game.state]
+claim never uses Field.throw_to except [game.play]
+claim never uses Field.wait except [game.play]
+claim never uses Field.new except [game.play, game.state]
 
 var shape = Layout.wide
 

@@ -31,18 +31,36 @@ pub fn throw_to(at: Position) {
 pub action call_dog() {
   restart if running
 
+  claim play.calls.size == 1 and play(:call_dog) called
+
   play(:call_dog)
   await sleep(1.1s)
 }
 
-pub fn retune(tuning: Tuning) { play(:choose(Choices { ..@choices, tuning })) }
+pub fn retune(tuning: Tuning) {
+  claim Speaker.play.calls.size == 1
+  claim after Session.apply(session, _) returned _ { session.choices.tuning == tuning }
 
-pub fn set_patience(patience: Patience) { play(:choose(Choices { ..@choices, patience })) }
+  play(:choose(Choices { ..@choices, tuning }))
+}
 
-pub fn set_habit(habit: Habit) { play(:choose(Choices { ..@choices, habit })) }
+pub fn set_patience(patience: Patience) {
+  claim Speaker.play.calls.size == 1
+  claim after Session.apply(session, _) returned _ { session.choices.patience == patience }
+
+  play(:choose(Choices { ..@choices, patience }))
+}
+
+pub fn set_habit(habit: Habit) {
+  claim Speaker.play.calls.size == 1
+  claim after Session.apply(session, _) returned _ { session.choices.habit == habit }
+
+  play(:choose(Choices { ..@choices, habit }))
+}
 
 fn play(move: Move) {
   claim Session.apply.calls.size == 1 and Speaker.play.calls.size == 1
+  claim before Session.apply(_, made) { made == move }
   claim after Session.apply(session, _) returned cue {
     Speaker.play(cue) called and session.sounds_like(cue)
   }

@@ -54,6 +54,9 @@ pub fn Mixer.fill(edit self, edit block: [F32]) {
   // However many keys and sheep sound at once, nothing comes near full scale.
   claim every sample in block { sample.abs() <= 0.75 }
 
+  // The voices sing once in each block, and every frame goes by the limiter.
+  claim Mixer.mix.calls.size == 1 and Limiter.pass.calls.size == block.size / 2
+
   @mix(block.size / 2)
   block.fill(0.0)
   for i in 0..block.size / 2 {
