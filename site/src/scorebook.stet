@@ -1,0 +1,132 @@
+// The scorebook writes down the player's throws, and bowls them again in every round.
+import ./field { Elapsed, Position }
+import ./phrase { Ball, Beat, Length, Phrase, most_balls, shortest_round_ms }
+
+pub type Status = empty | waiting | recording | playing | stopped
+pub type Button = record | play_or_stop | rub_out
+
+// `unfinished` is the take that's being recorded. Every ball up to `position_ms`, and at it, has
+// had its turn in this round, so a throw that's written there repeats from the next.
+pub type Scorebook {
+  pub readonly phrase: Phrase,
+  pub readonly unfinished: List<Ball> = [],
+  pub readonly status: Status,
+  pub readonly position_ms: Beat = 0,
+}
+  claim @phrase.balls.size + @unfinished.size <= most_balls
+  claim @position_ms < @phrase.length_ms and (@is_going() or @position_ms == 0)
+  claim (@status is :empty | :waiting) == (@phrase.balls.is_empty() and @unfinished.is_empty())
+  claim @status == :recording or @unfinished.is_empty()
+  claim every i, ball in @unfinished {
+    ball.ms < @phrase.length_ms
+      and ball.begins_take == (i == 0)
+      and (not @phrase.balls.is_empty() or ball.ms <= @position_ms)
+  }
+
+pub fn Scorebook.new(take phrase: Phrase) -> Scorebook {
+  claim result.phrase == phrase and result.status is :empty | :stopped
+
+  Scorebook { phrase, status: if phrase.balls.is_empty() { :empty } else { :stopped } }
+}
+
+pub fn Scorebook.balls(self) -> List<Ball> { @phrase.balls + @unfinished }
+
+pub fn Scorebook.is_going(self) -> Bool { @status is :recording | :playing }
+
+pub fn Scorebook.is_full(self) -> Bool { @phrase.balls.size + @unfinished.size == most_balls }
+
+pub fn Scorebook.write(edit self, at: Position) {
+  if @status is not :waiting | :recording or @is_full() { return }
+  @unfinished.push(Ball { ms: @position_ms, at, begins_take: @unfinished.is_empty() })
+  @status = :recording
+}
+
+// Gives the balls that are bowled at once.
+pub fn Scorebook.press(edit self, button: Button) -> List<Ball> {
+  match (button, @status) {
+    (:record, :empty) => @status = :waiting
+    (_, :empty | :waiting) => @status = :empty
+    (:record | :play_or_stop, :stopped) => {
+      @status = if button == :record { :recording } else { :playing }
+      return @balls_at(0)
+    }
+    (:record, :playing) => @status = :recording
+    (:record, :recording) => return @finish_take()
+    (:play_or_stop, :playing) => @abandon()
+    (:play_or_stop, :recording) => {
+      _ = @finish_take()
+      @abandon()
+    }
+    (:rub_out, _) => @rub_out()
+  }
+
+  []
+}
+
+// Stops, and keeps only the finished takes.
+pub fn Scorebook.abandon(edit self) { self = Scorebook(@phrase) }
+
+// A first take fixes the round's length. Unless that's padded, the round is then back at its top.
+fn Scorebook.finish_take(edit self) -> List<Ball> {
+  proved require @status == :recording
+
+  // A ball that's thrown in the last millisecond still has to fall inside the round.
+  taken_ms = if @unfinished.any(ball => ball.ms == @position_ms) {
+    @position_ms + 1
+  } else {
+    @position_ms
+  }
+
+  length_ms = if @phrase.balls.is_empty() {
+    max(shortest_round_ms, taken_ms)
+  } else {
+    @phrase.length_ms
+  }
+
+  @phrase = Phrase(length_ms, @balls())
+  @unfinished = []
+  @status = :playing
+  if @position_ms < length_ms { return [] }
+  @position_ms = 0
+  @balls_at(0)
+}
+
+fn Scorebook.rub_out(edit self) {
+  phrase = if @status == :recording { @phrase } else { @phrase.without_last_take() }
+  self = if phrase.balls.is_empty() or not @is_going() {
+    Scorebook(phrase)
+  } else {
+    Scorebook { phrase, status: :playing, position_ms: @position_ms }
+  }
+}
+
+fn Scorebook.balls_at(self, ms: Beat) -> List<Ball> { @balls().filter(ball => ball.ms == ms) }
+
+// How long it is until a ball's next turn.
+pub fn Scorebook.ms_until(self, ball: Ball) -> Int {
+  ball.ms - @position_ms + (if ball.ms > @position_ms { 0 } else { @phrase.length_ms })
+}
+
+// As much of `elapsed` as can pass without going beyond a ball, or the end of the round.
+pub fn Scorebook.next_step(self, elapsed: Elapsed) -> Elapsed {
+  if not @is_going() { return elapsed }
+  var step = min(Int(elapsed), @phrase.length_ms - @position_ms)
+  for ball in @balls() { step = min(step, @ms_until(ball)) }
+  u32(step)
+}
+
+// Gives the balls whose turn has come.
+pub fn Scorebook.wait(edit self, elapsed: Elapsed) -> List<Ball> {
+  require @next_step(elapsed) == elapsed
+
+  if not @is_going() or elapsed == 0 { return [] }
+  if @position_ms + elapsed < @phrase.length_ms {
+    @position_ms += elapsed
+  } else if @phrase.balls.is_empty() {
+    self = Scorebook { phrase: Phrase(@phrase.length_ms, @unfinished), status: :playing }
+  } else {
+    @position_ms = 0
+  }
+
+  @balls_at(@position_ms)
+}
