@@ -1,22 +1,30 @@
-// An innings and the player's choices, and what each move has the speaker play.
+// An innings, the scorebook and the player's choices, and what each move has the speaker play.
 import ./field { Elapsed, Patience, Position, place_count }
 import ./innings { Innings }
+import ./phrase
+import ./scorebook { Button, Scorebook }
 import ./synth/mixer { Cue }
 import ./tuning { Tuning }
 import ./umpire { Habit }
 
 pub data Choices { tuning: Tuning = :noon, patience: Patience = :polite, habit: Habit = :conducts }
 
-pub type Move = throw_to(Position) | wait(Elapsed) | call_dog | choose(Choices)
+pub type Move = throw_to(Position) | wait(Elapsed) | call_dog | choose(Choices) | press(Button)
 
 // Only `apply` changes it. Make any new change a move, so that the claims in app.stet cover it.
-pub type Session { pub readonly innings: Innings, pub readonly choices: Choices }
+// `bowled` has the places that the book bowled to in the latest move.
+pub type Session {
+  pub readonly innings: Innings,
+  pub readonly choices: Choices,
+  pub readonly book: Scorebook,
+  pub readonly bowled: List<Position> = [],
+}
 
 pub fn Session.new() -> Session {
   // A mixer that has had no cue yet is already right.
   claim result.sounds_like(mixer.silence)
 
-  Session { innings: Innings(), choices: Choices {} }
+  Session { innings: Innings(), choices: Choices {}, book: Scorebook(phrase.blank) }
 }
 
 pub spec fn Session.sounds_like(self, cue: Cue) -> Bool {
@@ -24,23 +32,33 @@ pub spec fn Session.sounds_like(self, cue: Cue) -> Bool {
 }
 
 pub fn Session.apply(edit self, move: Move) -> Cue {
+  // Time stops at each of the book's balls, so that it finds the field as a throw would.
+  require if move is :wait(elapsed) { @book.next_step(elapsed) == elapsed }
+
   claim @sounds_like(result)
   claim @choices == if move is :choose(choices) { choices } else { old @choices }
   claim match move {
     :throw_to(at) => result.knocks == [at] and @innings.has_begun
-    :wait(_) => result.knocks.size <= 1 and @innings.has_begun == old @innings.has_begun
+    :wait(_) =>
+      result.knocks == @bowled or (result.knocks.size > 0 and result.knocks[1..] == @bowled)
     :call_dog => result.knocks == [] and @innings == Innings()
-    :choose(_) => result.knocks == [] and @innings.has_begun == old @innings.has_begun
+    :choose(_) => result.knocks == []
+    :press(_) => result.knocks == @bowled
+  }
+
+  claim if move is :wait(_) | :choose(_) | :press(_) {
+    @innings.has_begun == (old @innings.has_begun or @bowled != [])
   }
 
   // The page never plays by itself unless it's been asked to.
-  claim result.knocks == [] or move is :throw_to(_) or @choices.habit == :plays_on
+  claim result.knocks == @bowled or move is :throw_to(_) or @choices.habit == :plays_on
+  claim @bowled == [] or @book.is_going()
 
   // Apart from the dog, only time and a knock change a place, and every knock is a catch.
   claim if move != :call_dog {
     every at, place in old @innings.field.places {
       waited = match move {
-        :wait(elapsed) if @innings.has_begun => place.after_wait(elapsed, @choices.patience)
+        :wait(elapsed) if old @innings.has_begun => place.after_wait(elapsed, @choices.patience)
         else => place
       }
 
@@ -49,20 +67,30 @@ pub fn Session.apply(edit self, move: Move) -> Cue {
   }
 
   var knocks = List<Position>()
+  @bowled = []
   match move {
     :throw_to(at) => {
       @innings.throw_to(at)
+      @book.write(at)
       knocks.push(at)
     }
     :wait(elapsed) => {
       if @innings.wait(elapsed, @choices.patience, @choices.habit) is some(at) { knocks.push(at) }
+      @bowled = @book.wait(elapsed).map(ball => ball.at)
     }
-    :call_dog => @innings = Innings()
+    :call_dog => {
+      @innings = Innings()
+      @book.abandon()
+    }
     :choose(choices) => {
       if choices.habit != @choices.habit { @innings.interrupt_umpire() }
       @choices = choices
     }
+    :press(button) => @bowled = @book.press(button).map(ball => ball.at)
   }
+
+  for at in @bowled { @innings.throw_to(at) }
+  knocks.extend(@bowled)
 
   Cue { tuning: @choices.tuning, parts: @innings.parts(@choices.habit), knocks }
 }
