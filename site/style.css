@@ -17,7 +17,7 @@
 main {
   position: relative;
   display: grid;
-  grid-template: auto minmax(11rem, 1fr) auto / minmax(0, 1fr);
+  grid-template: auto minmax(11rem, 1fr) auto auto / minmax(0, 1fr);
   min-height: 100dvh;
   color: var(--indigo);
   background: var(--cream);
@@ -101,7 +101,7 @@ footer.selvedge { flex-wrap: wrap; align-items: end; justify-content: center; co
   .choices label:has(:checked) { forced-color-adjust: none; color: HighlightText; background: Highlight; outline-color: CanvasText }
 }
 
-footer button {
+footer button, .book button {
   position: relative;
   height: auto;
   min-height: 0;
@@ -116,7 +116,30 @@ footer button {
   box-shadow: 3px 2px var(--rust);
 }
 
-footer button:hover { background: var(--cream) }
+@media (hover: hover) {
+  footer button:hover, .book button:hover { background: var(--cream) }
+}
+
+/* The scorebook. Nothing in it changes size, so neither does the green. */
+.book { display: grid; grid-template-columns: 27rem minmax(0, 1fr); align-items: center; gap: 0.25rem 1.5rem; padding: 0.4rem 1.5rem 0 }
+.buttons { display: grid; grid-template-columns: repeat(4, minmax(0, 1fr)); gap: 0.5rem }
+.book button { gap: 0.3em; height: 2.4rem; padding: 0; white-space: nowrap; touch-action: manipulation }
+.book button[aria-disabled="true"] { background: none; border-style: dashed; box-shadow: none; opacity: 0.7 }
+.book .record { touch-action: none }
+.book .record[aria-pressed="true"] { color: var(--cream); background: #a52c14; border-color: var(--indigo); box-shadow: 3px 2px var(--ochre) }
+.book .shortcut { padding-inline: 0.3em; font-size: 0.8em; line-height: 1.3; border: 1px solid }
+.entry { display: flex; justify-content: space-between; gap: 0.5rem; margin: 0; overflow: hidden; font-size: 0.8rem; line-height: 1rem; white-space: nowrap }
+.entry strong { flex: none }
+.entry span { overflow: hidden; text-overflow: ellipsis }
+
+@media (forced-colors: active) {
+  .book .record[aria-pressed="true"] { forced-color-adjust: none; color: HighlightText; background: Highlight; outline-color: CanvasText }
+}
+
+@media (max-width: 860px) {
+  .book { grid-template-columns: 20rem minmax(0, 1fr); column-gap: 0.8rem }
+  .book button { font-size: 0.78rem }
+}
 
 /* A browser only shows a title to the mouse, so this shows it to the keyboard. */
 .tip {
@@ -138,6 +161,10 @@ footer button:hover { background: var(--cream) }
 @media (max-width: 640px) {
   .selvedge { padding: 0.4rem 0.7rem }
   header.selvedge { flex-direction: column; gap: 0 }
+  .book { grid-template-columns: minmax(0, 1fr); padding: 0.1rem 0.7rem 0 }
+  .book .buttons { order: 1; gap: 0.4rem }
+  .book button { height: 2rem; font-size: 0.75rem }
+  .entry { font-size: 0.75rem }
   header p { font-size: 0.82rem; line-height: 1rem; text-align: center }
   .group { flex: 100%; grid-template-columns: 5.2rem 1fr; align-items: center }
   .group:nth-child(2) { flex: 50%; order: 1 }
@@ -148,7 +175,11 @@ footer button:hover { background: var(--cream) }
 
 /* A phone on its side has no height to spare, so the words move to a column beside the green. */
 @media (max-height: 500px) and (min-width: 560px) {
-  main { grid-template: 1fr auto / 14.5rem minmax(0, 1fr) }
+  main { grid-template: 1fr auto auto / 14.5rem minmax(0, 1fr) }
+  .book { grid-area: 3 / 1 / 4 / 3; grid-template-columns: 17rem minmax(0, 1fr); gap: 0.7rem; padding: 0 0.6rem 0.2rem }
+  .book .buttons { order: 0; gap: 0.35rem }
+  .book button { height: 2.1rem; font-size: 0.66rem }
+  .entry { font-size: 0.72rem; line-height: 0.9rem }
   .cloth { grid-area: 1 / 2 / 3; border-block: none }
   .selvedge { padding: 0.4rem 0.6rem }
   header.selvedge { flex-direction: column; justify-content: start }

@@ -1,3 +1,4 @@
+import ./book { Book }
 import ./commentary
 import ./controls { Controls }
 import ./field { Field }
@@ -51,6 +52,7 @@ view Page() {
       <Green layout={@shape}/>
       <Crackle/>
     </div>
+    <Book/>
     <Controls/>
   </main>
 }

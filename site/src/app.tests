@@ -1,10 +1,9 @@
 import sim { always }
 import test_tabs { BrowserTab, css, open_tab, role, wait }
 import ./overhearing { FakeSpeaker, droning, knocks }
+import ./scoring { home_row }
 
 with test_tabs, Speaker = FakeSpeaker {}
-
-const home_row = ["a", "s", "d", "f", "g", "h", "j", "k", "l", ";", "'"]
 
 fn taken_places(tab: BrowserTab) -> List<Int> {
   List.filled_by(11, at => at).filter(at => tab.count(css("#place-{at}.taken")) == 1)

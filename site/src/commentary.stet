@@ -1,4 +1,5 @@
 // What's said about the innings, by the scorer and by the umpire.
+import ./scorebook { Scorebook, Status }
 import ./umpire { Duty }
 
 const numbers = [
@@ -22,4 +23,21 @@ pub fn umpire_says(has_begun: Bool, duty: Duty) -> Text? {
     :asleep => "z z z"
     else => if has_begun { none } else { "Play!" }
   }
+}
+
+pub table book_says(status: Status, is_full: Bool) -> Str {
+  :empty     | _     => "Empty. Record a phrase."
+  :waiting   | _     => "Waiting for your first throw."
+  :recording | false => "Recording."
+  :recording | true  => "Recording, but the book is full."
+  :playing   | false => "Playing."
+  :playing   | true  => "Playing. The book is full."
+  :stopped   | false => "Stopped."
+  :stopped   | true  => "Stopped. The book is full."
+}
+
+pub fn book_holds(book: Scorebook) -> Text {
+  balls = book.balls().size.with_noun("ball", "balls")
+  if book.phrase.balls.is_empty() { return if book.is_going() { balls } else { "" } }
+  "{balls} in {(F64(book.phrase.length_ms) / 1000.0).to_fixed(1)} s"
 }

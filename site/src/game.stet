@@ -1,6 +1,8 @@
 // The session in progress. Every change to it goes through `play`, which cues the speaker.
+import browser
 import ./field { Patience, Position, place_count }
 import ./motion { Motion }
+import ./scorebook { Button }
 import ./session { Choices, Move, Session }
 import ./speaker { Speaker }
 import ./tuning { Tuning }
@@ -12,50 +14,86 @@ var state = Session()
 pub var movement = Motion {}
 pub var has_sound = true
 
+// The time on the page's clock that the session has reached.
+var reached_ms = 0.0
+var is_shown = true
+
 pub live choices = @state.choices
+pub live book = @state.book
 pub live current = @state.innings
 pub live parts = @current.parts(@choices.habit)
 pub live duty = @current.duty(@choices.habit)
 pub live sheep_count = @current.field.sheep_count()
 pub live grazing = @current.grazing()
+live is_book_timing = @book.status is not :empty | :stopped
 
 pub fn throw_to(at: Position) {
   claim before Speaker.play(_) { Speaker.wake called }
-  claim Speaker.play.calls.size == 1 and last Speaker.play(cue) returned _ and cue.knocks == [at]
+  claim play_now.calls.size == 1 and last Speaker.play(cue) returned _ and cue.knocks == [at]
 
   Speaker.wake()
-  play(:throw_to(at))
+  play_now(:throw_to(at))
+}
+
+pub fn press(button: Button) {
+  claim before Speaker.play(_) { Speaker.wake called }
+  claim play_now.calls.size == 1 and play_now(:press(button)) called
+
+  Speaker.wake()
+  play_now(:press(button))
 }
 
 // A sheep on the field has to sing, so quiet comes by clearing it. The dog is out while this runs.
 pub action call_dog() {
   restart if running
 
-  claim play.calls.size == 1 and play(:call_dog) called
+  claim play_now.calls.size == 1 and play_now(:call_dog) called
 
-  play(:call_dog)
+  play_now(:call_dog)
   await sleep(1.1s)
 }
 
 pub fn retune(tuning: Tuning) {
-  claim Speaker.play.calls.size == 1
-  claim after Session.apply(session, _) returned _ { session.choices.tuning == tuning }
+  claim play_now.calls.size == 1
+  claim last Session.apply(changed, _) returned _ and changed.choices.tuning == tuning
 
-  play(:choose(Choices { ..@choices, tuning }))
+  play_now(:choose(Choices { ..@choices, tuning }))
 }
 
 pub fn set_patience(patience: Patience) {
-  claim Speaker.play.calls.size == 1
-  claim after Session.apply(session, _) returned _ { session.choices.patience == patience }
+  claim play_now.calls.size == 1
+  claim last Session.apply(changed, _) returned _ and changed.choices.patience == patience
 
-  play(:choose(Choices { ..@choices, patience }))
+  play_now(:choose(Choices { ..@choices, patience }))
 }
 
 pub fn set_habit(habit: Habit) {
-  claim Speaker.play.calls.size == 1
-  claim after Session.apply(session, _) returned _ { session.choices.habit == habit }
+  claim play_now.calls.size == 1
+  claim last Session.apply(changed, _) returned _ and changed.choices.habit == habit
 
-  play(:choose(Choices { ..@choices, habit }))
+  play_now(:choose(Choices { ..@choices, habit }))
+}
+
+// The book keeps time to the millisecond, so it catches up first.
+fn play_now(move: Move) {
+  claim last play(made) returned _ and made == move
+  claim before play(_) { every play(earlier) returned _ { earlier is :wait(_) } }
+
+  if @is_book_timing or move is :press(_) { pass_time(window.performance.now()) }
+  play(move)
+}
+
+// In a hidden tab no time passes, and in a hold-up only its first moments.
+fn pass_time(now_ms: F64) {
+  elapsed = (now_ms.round() - @reached_ms).to_int_clamped(0, longest_frame_ms)
+  @reached_ms = max(@reached_ms, now_ms.round())
+  var left = u32(if @is_shown { elapsed } else { 0 })
+  loop {
+    step = @state.book.next_step(left)
+    play(:wait(step))
+    left -= step
+    if left == 0 { return }
+  }
 }
 
 fn play(move: Move) {
@@ -85,10 +123,19 @@ task keep_time {
   // The mixer is loaded with the page, so that the first key doesn't have to wait for it.
   Speaker.connect()
 
-  var last_ms = (await Window.next_frame()).round()
+  @reached_ms = (await Window.next_frame()).round()
   loop {
-    now_ms = (await Window.next_frame()).round()
-    play(:wait(u32((now_ms - last_ms).to_int_clamped(0, longest_frame_ms))))
-    last_ms = now_ms
+    // A frame's own time moves the picture more evenly, but is too stale for the book.
+    frame_ms = await Window.next_frame()
+    pass_time(if @is_book_timing { window.performance.now() } else { frame_ms })
+  }
+}
+
+// The book stops just where it was hidden, and goes on from there.
+task watch_tab {
+  loop {
+    await Window.wait_for(["visibilitychange"])
+    if @is_book_timing { pass_time(window.performance.now()) }
+    @is_shown = Window.is_visible()
   }
 }

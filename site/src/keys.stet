@@ -1,6 +1,8 @@
-// The eleven keys of the home row. They go by position, so any keyboard layout has them in a line.
+// The eleven keys of the home row, and the book's two. They go by position, so any keyboard layout
+// has them in a line.
 import ./field { Position }
 import ./game
+import ./scorebook { Button }
 
 const codes = [
   "KeyA", "KeyS", "KeyD", "KeyF", "KeyG", "KeyH", "KeyJ", "KeyK", "KeyL", "Semicolon", "Quote",
@@ -9,9 +11,20 @@ const codes = [
 // On another layout, each label corrects itself when its key is pressed.
 pub var labels: List<Text> = ["a", "s", "d", "f", "g", "h", "j", "k", "l", ";", "'"]
 
+table button_for(code: Str) -> Button? {
+  "Digit1" => :record
+  "Digit2" => :play_or_stop
+  else => none
+}
+
 pub fn press(event: KeyEvent) {
   if event.ctrl or event.meta or event.alt { return }
   if event.key == "Escape" { game.call_dog() }
+  if button_for(event.code) is some(button) {
+    event.prevent_default()
+    if not event.repeat { game.press(button) }
+  }
+
   at = Position(codes.find(event.code) else return)
 
   // Firefox would open its search bar for the quote key.
