@@ -38,6 +38,9 @@ pub table book_says(status: Status, is_full: Bool) -> Str {
 
 pub fn book_holds(book: Scorebook) -> Text {
   balls = book.balls().size.with_noun("ball", "balls")
-  if book.phrase.balls.is_empty() { return if book.is_going() { balls } else { "" } }
+  if book.phrase.balls.is_empty() {
+    return if book.is_going() { balls } else { "" }
+  }
+
   "{balls} in {(F64(book.phrase.length_ms) / 1000.0).to_fixed(1)} s"
 }

@@ -5,6 +5,7 @@ import ./motion { Motion }
 import ./scorebook { Button }
 import ./session { Choices, Move, Session }
 import ./speaker { Speaker }
+import ./synth/timetable { Forecast }
 import ./tuning { Tuning }
 import ./umpire { Habit }
 
@@ -28,15 +29,15 @@ pub live grazing = @current.grazing()
 live is_book_timing = @book.status is not :empty | :stopped
 
 pub fn throw_to(at: Position) {
-  claim before Speaker.play(_) { Speaker.wake called }
-  claim play_now.calls.size == 1 and last Speaker.play(cue) returned _ and cue.knocks == [at]
+  claim before Speaker.play(_, _) { Speaker.wake called }
+  claim play_now.calls.size == 1 and last Speaker.play(cue, _) returned _ and cue.knocks == [at]
 
   Speaker.wake()
   play_now(:throw_to(at))
 }
 
 pub fn press(button: Button) {
-  claim before Speaker.play(_) { Speaker.wake called }
+  claim before Speaker.play(_, _) { Speaker.wake called }
   claim play_now.calls.size == 1 and play_now(:press(button)) called
 
   Speaker.wake()
@@ -77,7 +78,9 @@ pub fn set_habit(habit: Habit) {
 // The book keeps time to the millisecond, so it catches up first.
 fn play_now(move: Move) {
   claim last play(made) returned _ and made == move
-  claim before play(_) { every play(earlier) returned _ { earlier is :wait(_) } }
+  claim before play(_) {
+    every play(earlier) returned _ { earlier is :wait(_) }
+  }
 
   if @is_book_timing or move is :press(_) { pass_time(window.performance.now()) }
   play(move)
@@ -100,19 +103,23 @@ fn play(move: Move) {
   claim Session.apply.calls.size == 1 and Speaker.play.calls.size == 1
   claim before Session.apply(_, made) { made == move }
   claim after Session.apply(session, _) returned cue {
-    Speaker.play(cue) called and session.sounds_like(cue)
+    Speaker.play(cue: cue) called and session.sounds_like(cue)
   }
 
   // So no sheep is ever left silent, and no fielder droning.
   claim after Session.apply(session, _) returned _ {
-    last Speaker.play(cue) returned _
+    last Speaker.play(cue, _) returned _
       and (every at in 0..place_count {
         (cue.parts[at] != :silent) == session.innings.has_sheep(at)
       })
   }
 
   cue = @state.apply(move)
-  Speaker.play(cue)
+
+  // The forecast reaches just as far as the field would go in a hold-up.
+  passed_ms = if move is :wait(elapsed) { elapsed } else { 0 }
+  balls = @state.book.coming(longest_frame_ms)
+  Speaker.play(cue, Forecast { passed_ms, balls, is_held: not @is_shown })
   @has_sound = Speaker.is_connected()
   if move is :wait(elapsed) { @movement.follow(@current.field, elapsed) }
   for at in cue.knocks { @movement.throw_to(at) }
@@ -137,5 +144,6 @@ task watch_tab {
     await Window.wait_for(["visibilitychange"])
     if @is_book_timing { pass_time(window.performance.now()) }
     @is_shown = Window.is_visible()
+    play(:wait(0))
   }
 }

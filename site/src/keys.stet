@@ -14,7 +14,7 @@ pub var labels: List<Text> = ["a", "s", "d", "f", "g", "h", "j", "k", "l", ";", 
 table button_for(code: Str) -> Button? {
   "Digit1" => :record
   "Digit2" => :play_or_stop
-  else => none
+  else     => none
 }
 
 pub fn press(event: KeyEvent) {

@@ -1,6 +1,7 @@
 // Lets a page test hear what the page sends to its speaker.
 import ./speaker { Speaker }
 import ./synth/mixer { Cue }
+import ./synth/timetable { Forecast }
 
 pub data FakeSpeaker { is_working: Bool = true }
 
@@ -8,7 +9,7 @@ pub FakeSpeaker is Speaker {
   fn connect(self) {}
   fn is_connected(self) -> Bool { @is_working }
   fn wake(self) {}
-  fn play(self, _cue: Cue) {}
+  fn play(self, _cue: Cue, _forecast: Forecast) {}
 }
 
 pub fn last_cue() -> Cue { Speaker.play.calls.last()?.args.cue else mixer.silence }

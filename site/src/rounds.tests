@@ -72,7 +72,7 @@ fn Model.status(self) -> Status {
 }
 
 // The book's session, beside one with no book, in which the player throws what the model bowls.
-type Trial { model: Model = Model {}, session: Session = Session(), by_hand: Session = Session() }
+type Trial { model: Model = Model {}, session: Session, by_hand: Session }
 
 fn Trial.make(edit self, move: Move) {
   var due = List<Position>()
@@ -98,7 +98,7 @@ fn Trial.make(edit self, move: Move) {
 // Each throw is held for a tenth. scorebook.tests has one in a first take's last millisecond.
 test "the book bowls what a plain model does, and its balls act as throws" (steps: List<Step>) {
   set_time_limit(120s)
-  var trial = Trial {}
+  var trial = Trial { session: Session(), by_hand: Session() }
   trial.make(:choose(Choices { patience: :peckish, habit: :plays_on }))
   for step in steps {
     match step {

@@ -5,6 +5,9 @@ import ./phrase { Ball, Beat, Length, Phrase, most_balls, shortest_round_ms }
 pub type Status = empty | waiting | recording | playing | stopped
 pub type Button = record | play_or_stop | rub_out
 
+// A ball that's on its way.
+pub data Due { in_ms: Int, at: Position }
+
 // `unfinished` is the take that's being recorded. Every ball up to `position_ms`, and at it, has
 // had its turn in this round, so a throw that's written there repeats from the next.
 pub type Scorebook {
@@ -105,6 +108,13 @@ fn Scorebook.balls_at(self, ms: Beat) -> List<Ball> { @balls().filter(ball => ba
 // How long it is until a ball's next turn.
 pub fn Scorebook.ms_until(self, ball: Ball) -> Int {
   ball.ms - @position_ms + (if ball.ms > @position_ms { 0 } else { @phrase.length_ms })
+}
+
+// The balls that will be bowled soon, in order, unless something is pressed.
+pub fn Scorebook.coming(self, within_ms: Int) -> List<Due> {
+  if not @is_going() { return [] }
+  due = @balls().map(ball => Due { in_ms: @ms_until(ball), at: ball.at })
+  due.filter(ball => ball.in_ms <= within_ms).sorted_by(ball => ball.in_ms)
 }
 
 // As much of `elapsed` as can pass without going beyond a ball, or the end of the round.

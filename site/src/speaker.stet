@@ -3,6 +3,7 @@ import browser
 import sound
 import ./synth/cable { Receiver, Sender, line_count }
 import ./synth/mixer { Cue }
+import ./synth/timetable { Forecast, Timetable }
 
 // This is a port so that a test can listen in.
 pub port Speaker {
@@ -11,7 +12,7 @@ pub port Speaker {
 
   // A browser only lets sound start during a key press, a click or the end of a touch.
   wake()
-  play(cue: Cue)
+  play(cue: Cue, forecast: Forecast)
 }
 
 pub data BrowserSpeaker {}
@@ -20,7 +21,7 @@ pub BrowserSpeaker is Speaker {
   fn connect(self) { keep_mixer() }
   fn is_connected(self) -> Bool { keep_mixer.running }
   fn wake(self) { resume() }
-  fn play(self, cue: Cue) { send(cue) }
+  fn play(self, cue: Cue, forecast: Forecast) { send(cue, forecast) }
 }
 
 // The keys of a chord can be this far apart, and still all wait for the sound to wake.
@@ -38,14 +39,38 @@ var lines: List<ConstantSourceNode> = []
 var sender = Sender()
 var levels = [0; line_count]
 
+// The book's next knocks, and the time on the sound's clock that they were booked from.
+var bookings = Timetable()
+var booked_at = 0.0
+
+// The audio thread may be partway through a block, so it's too late to cancel a knock this close.
+const block_ms = 10
+
 // This mustn't wait for anything, since a page that's busy drawing may not come back for seconds.
-fn send(cue: Cue) {
-  audible = if can_knock() { cue } else { Cue { ..cue, knocks: [] } }
-  before = replace(edit @levels, @sender.send(audible))
+fn send(cue: Cue, forecast: Forecast) {
+  // The clock is read after the bookings are cancelled, so that none can sound unnoticed.
+  booked_lines = Set.of(@bookings.booked.map(ball => Int(ball.at)))
+  for i in booked_lines { _ = @lines[i].offset.cancel_scheduled_values(0.0) }
+  heard_ms = (1000.0 * (sound_time() - @booked_at)).to_int_clamped() + block_ms
+  knocks = if can_knock() {
+    @bookings.revise(heard_ms, cue.knocks, forecast)
+  } else {
+    @bookings.revise(heard_ms, [], Forecast { ..forecast, is_held: true })
+  }
+
+  before = replace(edit @levels, @sender.send(Cue { ..cue, knocks }))
   for i, line in @lines {
-    if @levels[i] != before[i] { line.offset.value = @levels[i] }
+    if @levels[i] != before[i] or booked_lines.has(i) { line.offset.value = @levels[i] }
+  }
+
+  @booked_at = sound_time()
+  for i, level in @sender.foresee(@bookings.booked.map(ball => ball.at)) {
+    ball = @bookings.booked[i]
+    _ = @lines[ball.at].offset.set_value_at_time(level, @booked_at + F64(ball.in_ms) / 1000.0)
   }
 }
+
+fn sound_time() -> F64 { @audio?.current_time else 0.0 }
 
 // The cable keeps each knock until it's read, so any that can't be heard would land in one thud.
 fn can_knock() -> Bool {

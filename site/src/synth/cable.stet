@@ -64,6 +64,17 @@ pub fn Sender.send(edit self, cue: Cue) -> [Int; line_count] {
   levels
 }
 
+// Gives the level that each of these knocks would put on its place's line, if they came next.
+pub fn Sender.foresee(self, knocks: [Position]) -> List<Int> {
+  var tallies = @tallies, levels = List<Int>()
+  for at in knocks {
+    tallies[at] = after_knocks(tallies[at], 1)
+    levels.push(Signal { tally: tallies[at], part: :silent }.level())
+  }
+
+  levels
+}
+
 type Reader { tallies: [Tally; place_count] = [0; place_count] }
 
 // Gives the latest cue, with every knock since the last reading.

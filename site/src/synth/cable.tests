@@ -38,6 +38,17 @@ test "the cable changes no sample of the sound, and lets no level out" (cues: [C
   }
 }
 
+test "a level that's foreseen is the one that its knock sends" (
+  first: Cue,
+  knocks: List<Position>,
+) {
+  var sender = Sender()
+  _ = sender.send(first)
+  levels = sender.foresee(knocks)
+  expect levels.size == knocks.size
+  for i, at in knocks { expect sender.send(knock_on(at, 1))[at] == levels[i] }
+}
+
 test "a tally goes round without losing a knock" {
   var sender = Sender { tallies: [lap - 1; place_count] }
   var reader = Reader { tallies: sender.tallies }

@@ -1,0 +1,32 @@
+// A page that's busy drawing would bowl the book's balls late. So each cue comes with a forecast,
+// whose knocks are booked on the sound's own clock. This sees that each sounds just once, whether
+// that clock or the page reaches it first.
+import ../field { Elapsed, Position }
+import ../scorebook { Due }
+
+// `passed_ms` is the time since the last forecast. While it's held, time is standing still.
+pub data Forecast { passed_ms: Elapsed = 0, balls: List<Due> = [], is_held: Bool = false }
+
+// The `early` balls have sounded, but the page has yet to bowl them.
+pub type Timetable { pub readonly booked: List<Due> = [], early: List<Due> = [] }
+
+pub fn Timetable.new() -> Timetable { Timetable {} }
+
+// The sound has run for `heard_ms` since the last forecast, and the rest of the bookings have been
+// cancelled. Gives the knocks to add to the cable's tallies, with those that were heard first.
+pub fn Timetable.revise(
+  edit self,
+  heard_ms: Int,
+  take knocks: List<Position>,
+  forecast: Forecast,
+) -> List<Position> {
+  heard = @booked.filter(ball => ball.in_ms <= heard_ms)
+  early = (@early + heard).map(ball => Due { ..ball, in_ms: ball.in_ms - forecast.passed_ms })
+  for ball in early {
+    if ball.in_ms <= 0 and knocks.find(ball.at) is some(i) { _ = knocks.remove(i) }
+  }
+
+  @early = early.filter(ball => forecast.balls.has(ball))
+  @booked = forecast.balls.filter(ball => not forecast.is_held and not early.has(ball))
+  heard.map(ball => ball.at) + knocks
+}
