@@ -101,7 +101,7 @@ footer.selvedge { flex-wrap: wrap; align-items: end; justify-content: center; co
   .choices label:has(:checked) { forced-color-adjust: none; color: HighlightText; background: Highlight; outline-color: CanvasText }
 }
 
-footer button, .book button {
+footer button, .book button, .slip button {
   position: relative;
   height: auto;
   min-height: 0;
@@ -140,6 +140,23 @@ footer button, .book button {
   .book { grid-template-columns: 20rem minmax(0, 1fr); column-gap: 0.8rem }
   .book button { font-size: 0.78rem }
 }
+
+/* Notices lie over the title, and leave the green where it is. */
+.toasts { --toasts-inset: 0.3rem auto auto 0.3rem }
+
+.toast, .slip {
+  color: var(--indigo);
+  font-size: 0.85rem;
+  background: var(--cream);
+  border: 2px solid;
+  border-radius: 0;
+  box-shadow: 3px 2px var(--rust);
+}
+
+.slip { position: fixed; inset: 0.2rem 0.4rem auto 0.2rem; z-index: 2; display: grid; grid-template-columns: minmax(0, 1fr) auto; gap: 0.2rem 0.5rem; max-width: 36rem; padding: 0.2rem 0.5rem 0.35rem }
+.slip p { grid-column: 1 / 3; margin: 0; font-size: 0.78rem; line-height: 1.15 }
+.slip input { height: 1.8rem; min-height: 0; border-radius: 0 }
+.slip button { padding-block: 0 }
 
 /* A browser only shows a title to the mouse, so this shows it to the keyboard. */
 .tip {

@@ -5,6 +5,7 @@ import ./field { Field }
 import ./game
 import ./green { Green }
 import ./keys
+import ./notices { Notices }
 import ./print/cloth { Ground, Repeat }
 import ./print/crackle { Crackle }
 import ./print/layout { Layout }
@@ -53,6 +54,7 @@ view Page() {
       <Crackle/>
     </div>
     <Book/>
+    <Notices/>
     <Controls/>
   </main>
 }

@@ -1,6 +1,7 @@
 // The scorebook and its buttons, which are printed below the green.
 import ./commentary
 import ./game
+import ./keeping
 
 pub view Book() {
   live status = game.book.status
@@ -36,6 +37,7 @@ pub view Book() {
       >
         "Rub out"
       </button>
+      <button on.click={keeping.copy_link()}>"Copy link"</button>
     </div>
     <div>
       <p class="entry">

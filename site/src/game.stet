@@ -1,6 +1,7 @@
 // The session in progress. Every change to it goes through `play`, which cues the speaker.
 import browser
 import ./field { Patience, Position, place_count }
+import ./keeping
 import ./motion { Motion }
 import ./scorebook { Button }
 import ./session { Choices, Move, Session }
@@ -11,13 +12,14 @@ import ./umpire { Habit }
 
 const longest_frame_ms = 250
 
-var state = Session()
+var state = Session(kept: keeping.kept.phrase, choices: keeping.kept.choices)
 pub var movement = Motion {}
 pub var has_sound = true
 
 // The time on the page's clock that the session has reached.
 var reached_ms = 0.0
 var is_shown = true
+var is_leaving = false
 
 pub live choices = @state.choices
 pub live book = @state.book
@@ -121,6 +123,7 @@ fn play(move: Move) {
   balls = @state.book.coming(longest_frame_ms)
   Speaker.play(cue, Forecast { passed_ms, balls, is_held: not @is_shown })
   @has_sound = Speaker.is_connected()
+  keeping.keep(@state.book.phrase, @state.choices)
   if move is :wait(elapsed) { @movement.follow(@current.field, elapsed) }
   for at in cue.knocks { @movement.throw_to(at) }
 }
@@ -140,10 +143,15 @@ task keep_time {
 
 // The book stops just where it was hidden, and goes on from there.
 task watch_tab {
+  window.on_pagehide(_ => @is_leaving = true)
+  window.on_pageshow(_ => @is_leaving = false)
   loop {
     await Window.wait_for(["visibilitychange"])
-    if @is_book_timing { pass_time(window.performance.now()) }
+
+    // A page that's being left is hidden too, but then it's too late to make a move.
+    has_round = @is_book_timing and not @is_leaving
+    if has_round { pass_time(window.performance.now()) }
     @is_shown = Window.is_visible()
-    play(:wait(0))
+    if has_round { play(:wait(0)) }
   }
 }

@@ -1,7 +1,7 @@
 // An innings, the scorebook and the player's choices, and what each move has the speaker play.
 import ./field { Elapsed, Patience, Position, place_count }
 import ./innings { Innings }
-import ./phrase
+import ./phrase { Phrase }
 import ./scorebook { Button, Scorebook }
 import ./synth/mixer { Cue }
 import ./tuning { Tuning }
@@ -20,11 +20,14 @@ pub type Session {
   pub readonly bowled: List<Position> = [],
 }
 
-pub fn Session.new() -> Session {
-  // A mixer that has had no cue yet is already right.
-  claim result.sounds_like(mixer.silence)
+pub fn Session.new(take kept: Phrase = phrase.blank, choices: Choices = Choices {}) -> Session {
+  claim result.book.phrase == kept and result.choices == choices
+  claim result.innings == Innings() and result.book.status is :empty | :stopped
 
-  Session { innings: Innings(), choices: Choices {}, book: Scorebook(phrase.blank) }
+  // A mixer that has had no cue yet is already right, since silence is the same in any tuning.
+  claim result.sounds_like(Cue { ..mixer.silence, tuning: choices.tuning })
+
+  Session { innings: Innings(), choices, book: Scorebook(kept) }
 }
 
 pub spec fn Session.sounds_like(self, cue: Cue) -> Bool {

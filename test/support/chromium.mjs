@@ -15,8 +15,9 @@ const chromium =
 
 // The page only loads scripts from its own site, so the tests' recorder is served there too.
 function serve(request, response) {
-  const folder = request.url === "/recorder.js" ? import.meta.dirname : process.env.SITE
-  const file = join(folder, request.url === "/" ? "index.html" : request.url)
+  const [path] = request.url.split("?")
+  const folder = path === "/recorder.js" ? import.meta.dirname : process.env.SITE
+  const file = join(folder, path === "/" ? "index.html" : path)
   if (!existsSync(file)) return response.writeHead(404).end()
   response.writeHead(200, { "content-type": types[extname(file)] }).end(readFileSync(file))
 }

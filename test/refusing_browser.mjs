@@ -1,0 +1,61 @@
+#!/usr/bin/env node
+// A page test's browser always copies, and always has storage. This one is made to refuse.
+import assert from "node:assert/strict"
+import { setTimeout as sleep } from "node:timers/promises"
+import { withPage } from "./support/chromium.mjs"
+
+// These run in the page. Each is given with the words that it should bring up.
+const refusals = {
+  "a clipboard that says no": ["wouldn't copy", () => {
+    Clipboard.prototype.writeText = Clipboard.prototype.write = () => Promise.reject(new DOMException("", "NotAllowedError"))
+    document.execCommand = () => false
+  }],
+  "no clipboard": ["wouldn't copy", () => delete Navigator.prototype.clipboard],
+  "no storage": ["wouldn't save", () => {
+    Object.defineProperty(window, "localStorage", { get() { throw new DOMException("", "SecurityError") } })
+  }],
+}
+
+await withPage(() => {}, async (page) => {
+  const evaluate = async (expression) => (await page("Runtime.evaluate", { expression, userGesture: true }))?.result.value
+  const textOf = (selector) => evaluate(`document.querySelector("${selector}")?.textContent`)
+  const click = (label) => evaluate(`[...document.querySelectorAll("button")].find((it) => it.textContent === "${label}").click()`)
+
+  async function until(expression) {
+    const deadline = Date.now() + 60_000
+    while (!(await evaluate(expression))) {
+      if (Date.now() > deadline) throw new Error(`waited too long for ${expression}`)
+      await sleep(50)
+    }
+  }
+
+  async function visit(url) {
+    await evaluate("window.isStale = true")
+    await page("Page.navigate", { url })
+    await until(`!window.isStale && document.querySelector(".book") !== null`)
+  }
+
+  await until(`document.querySelector(".book") !== null`)
+  const home = await evaluate("location.href")
+  for (const [name, [words, refuse]] of Object.entries(refusals)) {
+    await evaluate("localStorage.clear()")
+    await page("Page.addScriptToEvaluateOnNewDocument", { source: `(${refuse})()` })
+    await visit(home)
+    for (const code of ["Digit1", "KeyA", "KeyD", "Digit1"]) await page("Input.dispatchKeyEvent", { type: "keyDown", code })
+    if (words === "wouldn't copy") await click("Copy link")
+    await until(`document.querySelector(".slip") !== null`)
+    assert.match(await textOf(".slip [role=alert]"), new RegExp(words))
+    assert.equal(await textOf(".entry strong"), "Playing.")
+
+    // One touch selects all of the link.
+    const link = await evaluate(`document.querySelector("#link").click(), document.querySelector("#link").value`)
+    assert.equal(await evaluate(`(it => it.selectionEnd - it.selectionStart)(document.querySelector("#link"))`), link.length)
+    await click("Close")
+    await until(`document.querySelector(".slip") === null`)
+
+    await evaluate("localStorage.clear()")
+    await visit(link)
+    assert.match(await textOf(".entry span"), /^2 balls/)
+    console.log(`ok: with ${name}, the page says so, plays on, and shows a link that works`)
+  }
+})
