@@ -39,9 +39,9 @@ function connect(browser) {
 
 // The scripts are started side by side, and one's browser can starve another's audio thread. So they
 // take turns to hold a port, which is freed however a script ends. If some other program has it, they
-// go ahead after five minutes.
+// go ahead after ten minutes.
 async function waitForTurn() {
-  for (const deadline = Date.now() + 300_000; Date.now() < deadline; await sleep(200)) {
+  for (const deadline = Date.now() + 600_000; Date.now() < deadline; await sleep(200)) {
     try {
       return await once(createServer().listen(19611, "127.0.0.1").unref(), "listening")
     } catch (error) {

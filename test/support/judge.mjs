@@ -69,7 +69,7 @@ const hasHarmonicAt = (voice, hertz) => [1, 2, 3, 4].some((harmonic) => Math.abs
 
 // A wave that's turned down leaves the ceiling as soon as it starts to fall. One that's clipped
 // spends half of its time there falling. A hum moves a crest by a few samples, which is allowed for.
-function* harshness(tape, knocks) {
+export function* harshness(tape, knocks) {
   if ([tape.left, tape.right].some((ear) => ear.some((sample) => Math.abs(sample) > ceiling))) {
     yield "a sample passed three quarters of full scale"
   }

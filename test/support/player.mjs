@@ -14,7 +14,7 @@ export const keys = [
 ]
 
 // This runs in the page, before the page's own listeners are added.
-function eavesdrop() {
+export function eavesdrop() {
   window.received = []
   for (const type of ["keydown", "pointerdown"]) {
     addEventListener(type, (event) => event.isTrusted && received.push(Date.now()), true)

@@ -1,0 +1,153 @@
+#!/usr/bin/env node
+// Opens a phrase from a link, and listens to Chromium play it. Every ball has to knock once, in order
+// and on time, with nothing else but the player's own keys.
+import { setTimeout as sleep } from "node:timers/promises"
+import { crc32 } from "node:zlib"
+import { withPage } from "./support/chromium.mjs"
+import { blockSize, findKnocks } from "./support/hearing.mjs"
+import { harshness, report } from "./support/judge.mjs"
+import { eavesdrop, keys } from "./support/player.mjs"
+
+const playOrStop = { key: "2", code: "Digit2" }
+const onTimeMs = 30
+const holdUpMs = 250
+
+// A ball is a time and a place.
+const tune = { lengthMs: 2000, balls: [[0, 0], [500, 2], [1000, 4], [1000, 6], [1500, 8]] }
+const run = { lengthMs: 1000, balls: Array.from({ length: 10 }, (_, i) => [100 * i, (3 * i) % 11]) }
+const densest = { lengthMs: 1000, balls: Array.from({ length: 128 }, (_, i) => [Math.floor(7.8 * i), (4 * i) % 11]) }
+
+// In Noon, with the least patience. keepsake.stet has the format.
+function codeOf({ lengthMs, balls }) {
+  const pair = (number) => [number >> 8, number & 255]
+  const bytes = Buffer.from([1, 0, 0, 0, ...pair(lengthMs), ...balls.flatMap(([ms, at], i) => [...pair(ms), 2 * at + (i === 0)])])
+  const check = crc32(bytes)
+  return Buffer.from([...bytes, ...pair(check >>> 16), ...pair(check & 65535)]).toString("base64url")
+}
+
+// When each ball is due, for a book that starts at `top` and stands still for each of `stills`.
+function schedule({ lengthMs, balls }, top, end, stills) {
+  const rounds = Array.from({ length: Math.ceil((end - top) / lengthMs) + 1 }, (_, round) => top + round * lengthMs)
+  const delayed = (time) => stills.reduce((due, [from, to]) => (due > from ? due + to - from : due), time)
+  const due = rounds.flatMap((start) => balls.map(([ms, at]) => ({ move: at, time: delayed(start + ms) })))
+  return due.filter(({ time }) => time <= end + onTimeMs)
+}
+
+// These run in the page. The first notes each hold-up, since a slow machine can have its own.
+function noteHoldUps(holdUpMs) {
+  window.stills = []
+  let last = Date.now()
+  const tick = () => {
+    if (Date.now() - last > holdUpMs) stills.push([last + holdUpMs, Date.now()])
+    last = Date.now()
+  }
+  addEventListener("keydown", tick, true)
+  requestAnimationFrame(function frame() {
+    tick()
+    requestAnimationFrame(frame)
+  })
+}
+
+function stayBusy(ms) {
+  for (const end = Date.now() + ms; Date.now() < end; );
+}
+
+async function hide(ms) {
+  const become = (state) => {
+    Object.defineProperty(document, "visibilityState", { value: state, configurable: true })
+    Object.defineProperty(document, "hidden", { value: state === "hidden", configurable: true })
+    const time = Date.now()
+    document.dispatchEvent(new Event("visibilitychange", { bubbles: true }))
+    return time
+  }
+  const began = become("hidden")
+  await new Promise((resolve) => setTimeout(resolve, ms))
+  stills.push([began, become("visible")])
+}
+
+await withPage(eavesdrop, async (page) => {
+  const evaluate = async (expression) =>
+    (await page("Runtime.evaluate", { expression, awaitPromise: true, returnByValue: true }))?.result.value
+  const press = (key) => Promise.all(["keyDown", "keyUp"].map((type) => page("Input.dispatchKeyEvent", { type, ...key })))
+
+  async function until(expression) {
+    const deadline = Date.now() + 60_000
+    while (!(await evaluate(expression))) {
+      if (Date.now() > deadline) throw new Error(`waited too long for ${expression}`)
+      await sleep(100)
+    }
+  }
+
+  // Plays the phrase while `perform` runs, which gives the places that it threw to, and then stops it.
+  async function check(name, phrase, { slowdown = 1, isAsleep = false, limitMs = onTimeMs }, perform) {
+    await evaluate(`delete window.takeTape, location.search = "?book=${codeOf(phrase)}"`)
+    await until(`"takeTape" in window`)
+    if (!isAsleep) {
+      await press(keys[0])
+      await sleep(1100)
+      await evaluate("takeTape().then(() => {})")
+    }
+    await page("Emulation.setCPUThrottlingRate", { rate: slowdown })
+    await evaluate(`(${noteHoldUps})(${holdUpMs})`)
+    await press(playOrStop)
+    const places = (await perform()) ?? []
+    await press(playOrStop)
+    await page("Emulation.setCPUThrottlingRate", { rate: 1 })
+    await sleep(400)
+
+    const { left, right, times, rate, received } = JSON.parse(await evaluate("takeTape().then(JSON.stringify)"))
+    const leadIn = Array(blockSize).fill(0)
+    const tape = { left: leadIn.concat(left), right: leadIn.concat(right), times: [0, ...times], rate }
+    const [top, end] = [received[0], received.at(-1)]
+    const stills = (await evaluate("stills")).filter(([from]) => from > top)
+    const thrown = places.map((move, i) => ({ move, time: received[i + 1] }))
+    const due = [...schedule(phrase, top, end, stills), ...thrown].sort((a, b) => a.time - b.time)
+
+    // A ball that's due just as the book stops may go either way.
+    const { starts, strays, knocks } = findKnocks(tape, due.map((it) => ({ ...it, time: it.time - limitMs })))
+    const errors = starts.map((start, i) => tape.times[start / blockSize] - due[i].time)
+    const owed = due.filter(({ time }) => time < end - onTimeMs).length
+    report(`${name}: ${starts.length} knocks, from ${Math.min(...errors)} to ${Math.max(...errors)} ms late`, [
+      ...(starts.length < owed ? [`only ${starts.length} of ${owed} knocks were heard`] : []),
+      ...(strays.length ? [`${strays.length} sounds weren't the knock that was due`] : []),
+      ...(errors.some((ms) => Math.abs(ms) > limitMs) ? ["a knock wasn't on time"] : []),
+      ...harshness(tape, knocks),
+    ])
+  }
+
+  const inFrame = (work) => evaluate(`new Promise(requestAnimationFrame).then(() => void (${stayBusy})(${work}))`)
+
+  await page("Emulation.setDeviceMetricsOverride", { width: 1280, height: 800, deviceScaleFactor: 1, mobile: false })
+  await until(`"takeTape" in window`)
+
+  // The first knock has to wait for the sound to wake, which can take a quarter of a second.
+  await check("the very first press of Play", tune, { isAsleep: true, limitMs: 250 }, () => sleep(700))
+  await check("128 balls a second", densest, {}, () => sleep(2200))
+  await check("slowed four times", run, { slowdown: 4, limitMs: 50 }, () => sleep(3000))
+
+  await check("on a busy page", run, {}, async () => {
+    for (let i = 0; i < 12; i++) await inFrame(120)
+  })
+
+  // Each key is on a place that has a knock booked, and falls between two of the book's balls.
+  await check("with keys over it", tune, {}, async () => {
+    const places = [2, 4, 8, 0]
+    await sleep(300)
+    for (const at of places) await Promise.all([press(keys[at]), sleep(500)])
+    return places
+  })
+
+  // One ball falls inside the hold-up's first quarter of a second, and the next well outside it.
+  await check("through a hold-up", tune, {}, async () => {
+    await sleep(330)
+    await inFrame(1000)
+    await sleep(1100)
+  })
+
+  // The next ball has been booked by the time that the tab is hidden.
+  await check("through a hidden tab", tune, {}, async () => {
+    await sleep(300)
+    await evaluate(`(${hide})(1000)`)
+    await sleep(1000)
+  })
+})
