@@ -67,6 +67,14 @@
 .asleep .nod { rotate: 19deg; transition-duration: 3s }
 .call text { fill: var(--indigo); font-size: 23px; font-weight: 700; text-anchor: middle; dominant-baseline: central }
 .ball { fill: #c2361a; stroke: var(--cream); stroke-width: 2.5 }
+.leaf { fill: var(--cream); stroke: var(--woad); stroke-width: 4 }
+
+/* The scorebook. A take's marks are wet until it's finished. */
+.stave { stroke: #6982d4; stroke-width: 1 }
+.second { stroke: #6982d4; stroke-width: 2; stroke-dasharray: 2 3 }
+.mark { fill: var(--ochre); stroke: var(--indigo); stroke-width: 1 }
+.score .misprint { translate: 1.5px 1px }
+.wet .mark { fill: var(--indigo); stroke: var(--cream); stroke-width: 2 }
 
 /* The sheep. */
 .tuft .line { stroke-width: 1.8 }

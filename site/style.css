@@ -122,8 +122,8 @@ footer button, .book button, .slip button {
 
 /* The scorebook. Nothing in it changes size, so neither does the green. */
 .book { display: grid; grid-template-columns: 27rem minmax(0, 1fr); align-items: center; gap: 0.25rem 1.5rem; padding: 0.4rem 1.5rem 0 }
-.buttons { display: grid; grid-template-columns: repeat(4, minmax(0, 1fr)); gap: 0.5rem }
-.book button { gap: 0.3em; height: 2.4rem; padding: 0; white-space: nowrap; touch-action: manipulation }
+.buttons { display: grid; grid-template-columns: 1.1fr 0.9fr 0.95fr 1.05fr; gap: 0.5rem }
+.book button { gap: 0.3em; min-width: 0; height: 2.4rem; padding: 0; white-space: nowrap; touch-action: manipulation }
 .book button[aria-disabled="true"] { background: none; border-style: dashed; box-shadow: none; opacity: 0.7 }
 .book .record { touch-action: none }
 .book .record[aria-pressed="true"] { color: var(--cream); background: #a52c14; border-color: var(--indigo); box-shadow: 3px 2px var(--ochre) }
@@ -131,6 +131,24 @@ footer button, .book button, .slip button {
 .entry { display: flex; justify-content: space-between; gap: 0.5rem; margin: 0; overflow: hidden; font-size: 0.8rem; line-height: 1rem; white-space: nowrap }
 .entry strong { flex: none }
 .entry span { overflow: hidden; text-overflow: ellipsis }
+
+.score {
+  position: relative;
+  height: 3.2rem;
+  contain: strict;
+  forced-color-adjust: none;
+  background:
+    repeating-linear-gradient(0deg, #f7ecd012 0 1px, transparent 1px 3px),
+    radial-gradient(circle at 50% 100%, #34499a70 0 3px, transparent 3.5px 7px, #34499a70 7.5px 9px, transparent 9.5px 12px, #34499a70 12.5px 14px, transparent 14.5px) 0 100% / 28px 16px,
+    var(--indigo);
+  border: 2px solid var(--indigo);
+  box-shadow: 3px 2px var(--ochre);
+}
+
+.score.taking { border-color: #c2361a; box-shadow: 3px 2px #c2361a }
+.score > svg { position: absolute; inset: 5px 8px; width: calc(100% - 16px); height: calc(100% - 10px); overflow: visible }
+.bookmark { position: absolute; inset: 0 8px; will-change: translate }
+.bookmark::before { content: ""; position: absolute; inset: 0 auto 0 -1px; width: 2px; background: var(--cream) }
 
 @media (forced-colors: active) {
   .book .record[aria-pressed="true"] { forced-color-adjust: none; color: HighlightText; background: Highlight; outline-color: CanvasText }
@@ -182,6 +200,7 @@ footer button, .book button, .slip button {
   .book .buttons { order: 1; gap: 0.4rem }
   .book button { height: 2rem; font-size: 0.75rem }
   .entry { font-size: 0.75rem }
+  .score { height: 2.2rem }
   header p { font-size: 0.82rem; line-height: 1rem; text-align: center }
   .group { flex: 100%; grid-template-columns: 5.2rem 1fr; align-items: center }
   .group:nth-child(2) { flex: 50%; order: 1 }
@@ -197,6 +216,7 @@ footer button, .book button, .slip button {
   .book .buttons { order: 0; gap: 0.35rem }
   .book button { height: 2.1rem; font-size: 0.66rem }
   .entry { font-size: 0.72rem; line-height: 0.9rem }
+  .score { height: 1.9rem }
   .cloth { grid-area: 1 / 2 / 3; border-block: none }
   .selvedge { padding: 0.4rem 0.6rem }
   header.selvedge { flex-direction: column; justify-content: start }

@@ -2,9 +2,12 @@
 import ./commentary
 import ./game
 import ./keeping
+import ./print/score { Bookmark, Score }
 
 pub view Book() {
   live status = game.book.status
+  live finished = game.book.phrase
+  live unfinished = game.book.unfinished
   live is_taking = @status is :waiting | :recording
 
   <section class="book" aria-label="Scorebook">
@@ -46,6 +49,12 @@ pub view Book() {
         </strong>
         <span>{commentary.book_holds(game.book)}</span>
       </p>
+      <div class="score" class.taking={@is_taking} aria-hidden="true">
+        <Score finished={@finished.balls} unfinished={@unfinished} length_ms={@finished.length_ms}/>
+        if @status != :empty {
+          <Bookmark position_ms={game.book.position_ms} length_ms={@finished.length_ms}/>
+        }
+      </div>
     </div>
   </section>
 }

@@ -219,3 +219,33 @@ test "the book can be worked by touch, even with a finger on the green" {
 
   expect knocks() == [0, 0]
 }
+
+test "the book has a mark for each ball, by time and pitch, and shows our place in the round" {
+  set_time_limit(3m)
+  tab = fresh_page()
+  expect tab.count(css(".mark, .bookmark")) == 0
+  player = record_phrase(tab)
+  player.press_at(2_100, "1")
+  player.press_at(3_500, "l")
+  expect tab.count(css(".mark")) == 5 and tab.count(css(".wet .mark")) == 1
+
+  paper = tab.bounding_box(css(".score svg"))
+  for i, mark in tab.bounding_boxes(css(".mark")) {
+    (time, pitch) = [(0.0, 0.0), (0.25, 0.2), (0.5, 0.4), (0.5, 0.6), (0.75, 0.8)][i]
+    expect ((mark.x + mark.width / 2.0 - paper.x) / paper.width - time).abs() < 0.01
+    expect (1.0 - (mark.y + mark.height / 2.0 - paper.y) / paper.height - pitch).abs() < 0.01
+  }
+
+  player.wait_until(4_800)
+  expect ((tab.bounding_box(css(".bookmark")).x - paper.x) / paper.width - 0.4).abs() < 0.015
+  tab.click("Stop")
+  expect tab.bounding_box(css(".bookmark")).x == paper.x and tab.count(css(".wet .mark")) == 0
+}
+
+test "the book's balls don't look like the player's" {
+  tab = fresh_page()
+  player = record_phrase(tab)
+  expect tab.count(css(".leaf")) == 1 and tab.count(css(".ball")) == 0
+  player.press_at(2_600, "k")
+  expect tab.count(css(".leaf")) == 1 and tab.count(css(".ball")) == 1
+}

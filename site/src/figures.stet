@@ -20,7 +20,13 @@ pub view Figures(layout: Layout) {
       <JostledFielder at={at} layout={layout}/>
       <WalkingSheep at={at} layout={layout}/>
     }
-    for i, ball in game.movement.balls key i { <FlyingBall ball={ball} layout={layout}/> }
+    for i, ball in game.movement.balls key i {
+      if ball.is_from_book {
+        <BookBall ball={ball} layout={layout}/>
+      } else {
+        <FlyingBall ball={ball} layout={layout}/>
+      }
+    }
     if game.call_dog.running { <Dog layout={layout}/> }
   </g>
 }
@@ -88,6 +94,17 @@ view FlyingBall(ball: Ball, layout: Layout) {
     <circle r="13"/>
     <path d="M-7 -9Q3 -3 6 10"/>
   </g>
+}
+
+// It's a spinning leaf of the book, and leaves no trail.
+view BookBall(ball: Ball, layout: Layout) {
+  live spot = arc_to(layout.place(ball.to) + raised_hands, ball.flight())
+
+  <path
+    class="leaf"
+    d="M0 -21L21 0L0 21L-21 0ZM-10 -4H10M-10 4H10"
+    transform="{@spot.translation()} rotate({180.0 * ball.flight()})"
+  />
 }
 
 fn arc_to(target: Point, along: F64) -> Point {

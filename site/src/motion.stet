@@ -10,7 +10,7 @@ const leaving_ms = 700
 // A sheep stops short of a place that's still the fielder's, and hops in once it's hers.
 const nearest_approach = 0.72
 
-pub data Ball { to: Position, age_ms: Int = 0 }
+pub data Ball { to: Position, is_from_book: Bool, age_ms: Int = 0 }
 
 pub fn Ball.flight(self) -> F64 { fraction(@age_ms, flight_ms) }
 
@@ -25,8 +25,8 @@ pub fn Moves.departure(self) -> F64 { fraction(@gone_ms, leaving_ms) }
 
 pub data Motion { places: [Moves; place_count] = [Moves {}; place_count], balls: List<Ball> = [] }
 
-pub fn Motion.throw_to(edit self, at: Position) {
-  @balls.push(Ball { to: at })
+pub fn Motion.throw_to(edit self, at: Position, is_from_book: Bool) {
+  @balls.push(Ball { to: at, is_from_book })
   @places[at].catching_ms = flight_ms + hold_ms + lowering_ms
   @places[at].gone_ms = 0
 }

@@ -1,0 +1,35 @@
+// The scorebook's page. Time runs across it, and the notes rise up it.
+import ../field { Position, place_count }
+import ../phrase { Ball }
+
+// The lines are the three Gs, and the stitches are seconds.
+pub view Score(finished: [Ball], unfinished: [Ball], length_ms: Int) {
+  <svg>
+    for at in [0, 5, 10] { <line class="stave" x2="100%" y1="{up(at)}%" y2="{up(at)}%"/> }
+    for second in 0..=length_ms / 1000 {
+      x = across(1000 * second, length_ms)
+      <line class="second" x1="{x}%" x2="{x}%" y2="100%"/>
+    }
+    for i, ball in finished key i { <Mark ball={ball} length_ms={length_ms}/> }
+    <g class="wet">
+      for i, ball in unfinished key i { <Mark ball={ball} length_ms={length_ms}/> }
+    </g>
+  </svg>
+}
+
+view Mark(ball: Ball, length_ms: Int) {
+  live x = across(ball.ms, length_ms)
+
+  <circle class="misprint rust" cx="{@x}%" cy="{up(ball.at)}%" r="3.5"/>
+  <circle class="mark" cx="{@x}%" cy="{up(ball.at)}%" r="3.5"/>
+}
+
+// It slides over the page as a layer of its own, so a frame repaints nothing.
+pub view Bookmark(position_ms: Int, length_ms: Int) {
+  <div class="bookmark" style.translate="{across(position_ms, length_ms)}%"></div>
+}
+
+// These are percentages of the page.
+fn across(ms: Int, length_ms: Int) -> F64 { 100.0 * F64(ms) / F64(length_ms) }
+
+fn up(at: Position) -> Int { 100 - 100 * at / (place_count - 1) }
