@@ -44,11 +44,20 @@
 .soloist:not(:focus-visible) .flower { scale: 1.2 }
 .ripple { fill: none; stroke: var(--ochre); stroke-width: 4; stroke-dasharray: 14 9.04; pointer-events: none; animation: ripple 2.6s linear infinite }
 
-.tag rect { fill: var(--indigo); stroke: var(--cream); stroke-width: 2 }
+.tag { cursor: pointer }
+.tag rect { fill: var(--indigo); stroke: var(--cream); stroke-width: 1.5 }
 .tag text { font-weight: 700; text-anchor: middle; dominant-baseline: central }
-.key-cap { fill: var(--cream) }
-.key { fill: var(--indigo); font-size: 27px; text-transform: uppercase }
-.note { fill: var(--ochre); font-size: 19px; font-style: italic }
+.key-cap { fill: var(--ochre) }
+.key { fill: var(--indigo); font-size: 29px; text-transform: uppercase }
+.key.uninked { fill: none }
+.note { fill: var(--cream); font-size: 32px; font-style: italic }
+.note tspan { fill: var(--ochre); font-size: 20px }
+
+/* The tags grow as the picture shrinks, at a half and at a third of its size. */
+@container (width < 880px) or (height < 460px) { .green-wide .tag { scale: 1.4 } }
+@container (width < 440px) or (height < 700px) { .green-tall .tag { scale: 1.4 } }
+@container (width < 560px) or (height < 295px) { .green-wide .tag { scale: 1.8 } }
+@container (width < 280px) or (height < 450px) { .green-tall .tag { scale: 1.8 } }
 
 @media (hover: hover) {
   .place:hover .surround { fill: var(--woad) }

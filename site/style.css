@@ -26,6 +26,7 @@ main {
 /* The layers of the cloth are painted separately, so that what moves doesn't repaint what's still. */
 .cloth {
   position: relative;
+  container-type: size;
   overflow: hidden;
   background: var(--woad);
   border-block: 4px solid var(--indigo);
@@ -209,6 +210,12 @@ footer button, .book button, .slip button {
   .choices label { padding-inline: 0.2rem; font-size: 0.78rem }
 }
 
+@media (max-width: 559px) and (max-height: 640px) {
+  .selvedge { padding-block: 0.2rem }
+  footer.selvedge { padding-block: 0.35rem 0.3rem }
+  h1 { font-size: 0.95rem; line-height: 1.1 }
+}
+
 /* A phone on its side has no height to spare, so the words move to a column beside the green. */
 @media (max-height: 500px) and (min-width: 560px) {
   main { grid-template: 1fr auto auto / 14.5rem minmax(0, 1fr) }
@@ -218,9 +225,9 @@ footer button, .book button, .slip button {
   .entry { font-size: 0.72rem; line-height: 0.9rem }
   .score { height: 1.9rem }
   .cloth { grid-area: 1 / 2 / 3; border-block: none }
-  .selvedge { padding: 0.4rem 0.6rem }
+  .selvedge { padding: 0.25rem 0.6rem }
   header.selvedge { flex-direction: column; justify-content: start }
-  h1 { font-size: 1.1rem; text-align: center; white-space: normal }
+  h1 { font-size: 0.95rem; text-align: center; white-space: normal }
   header p { font-size: 0.8rem; text-align: center }
   .group { flex: 100%; grid-template-columns: none }
   .choices label { padding-inline: 0.1rem; font-size: 0.7rem }

@@ -12,7 +12,7 @@ fn taken_places(tab: BrowserTab) -> List<Int> {
 test "each key of the home row knocks its own note as it goes down" {
   tab = open_tab("/")
   for at, key in home_row {
-    expect tab.texts(css("#place-{at} .key")).join("").lower_ascii() == key
+    expect tab.texts(css("#tag-{at} .key")).join("").lower_ascii() == key
     tab.key_down(key)
     expect knocks() == List.filled_by(at + 1, note => note)
   }
@@ -201,4 +201,33 @@ test "random play leaves the drones matching the sheep" {
   tab.run_random_steps(30)
   wait(500ms)
   expect droning() == taken_places(tab)
+}
+
+test "on a phone, the green has most of the screen, and each tag can be read and touched" {
+  set_time_limit(3m)
+  (width, height) = each((320, 640), (375, 553), (390, 780), (667, 331), (844, 370))
+  tab = open_tab("/")
+  tab.set_frame_rate(4)
+  tab.resize(width, height)
+  tab.click("Evensong")
+  cloth = tab.bounding_box(css(".cloth"))
+  expect cloth.width * cloth.height > F64(width * height) / 2.0
+  for button in tab.bounding_boxes(css(".book button")) {
+    expect button.width >= 44.0
+      and button.height >= 32.0
+      and button.y + button.height <= F64(height)
+  }
+
+  expect not tab.overflows_horizontally(css(".book button"))
+  tags = tab.bounding_boxes(css(".tag rect"))
+  for at, note in tab.bounding_boxes(css(".note")) {
+    tag = tags[at]
+    expect note.height >= 13.0 and note.x + note.width <= tag.x + tag.width
+    expect tag.y + tag.height <= cloth.y + cloth.height
+    expect tags.count(other => other.overlaps(tag)) == 1
+    expect not tag.overlaps(tab.bounding_box(css("#fielder-{at}")))
+  }
+
+  tab.tap(css("#tag-9 .tag"))
+  expect knocks() == [9]
 }

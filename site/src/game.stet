@@ -125,7 +125,9 @@ fn play(move: Move) {
   @has_sound = Speaker.is_connected()
   keeping.keep(@state.book.phrase, @state.choices)
   if move is :wait(elapsed) { @movement.follow(@current.field, elapsed) }
-  for i, at in cue.knocks { @movement.throw_to(at, i >= cue.knocks.size - @state.bowled.size) }
+  for i, at in cue.knocks {
+    @movement.throw_to(at, i >= cue.knocks.size - @state.bowled.size)
+  }
 }
 
 // A hidden tab gets no frames, so the field waits for the player to come back.

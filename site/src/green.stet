@@ -12,9 +12,15 @@ const place_names = [
 ]
 
 pub view Green(layout: Layout) {
-  <svg class="green" viewBox={layout.view_box()} role="group" aria-label="The green">
+  <svg
+    class="green green-{layout.name}"
+    viewBox={layout.view_box()}
+    role="group"
+    aria-label="The green"
+  >
     for at in 0..place_count { <PlaceButton at={at} layout={layout}/> }
     <Figures layout={layout}/>
+    for at in 0..place_count { <PlaceTag at={at} layout={layout}/> }
   </svg>
 }
 
@@ -39,6 +45,17 @@ view PlaceButton(at: Position, layout: Layout) {
     on.keydown.space.prevent={if not event.repeat { game.throw_to(at) }}
   >
     <Roundel place={@place}/>
-    <Tag key_label={keys.labels[at]} note={@note}/>
+  </g>
+}
+
+// It's printed over the figures, so that no sheep hides it, but is part of the place to a finger.
+view PlaceTag(at: Position, layout: Layout) {
+  <g
+    id="tag-{at}"
+    aria-hidden="true"
+    transform={layout.place(at).translation()}
+    on.pointerdown={if event.button == 0 { game.throw_to(at) }}
+  >
+    <Tag key_label={keys.labels[at]} note={game.choices.tuning.note_name(at)}/>
   </g>
 }

@@ -42,11 +42,26 @@ view Beads(count: Int) {
   }
 }
 
+// A typeface gives these two very little ink, so they have blocks of their own.
+table punctuation(key_label: Str) -> Text? {
+  ";" => oval(Point(0.0, -8.5), 4.6, 4.6) + "M0 7.6a4.8 4.8 0 1 1 4.8 -4.8Q4.8 12 -4 15L-5 12.6Q-1 11 0 7.6Z"
+  "'" => "M0 -3.5a5.6 5.6 0 1 1 5.6 -5.6Q5.6 2 -4.5 6L-5.8 3.2Q-1 1 0 -3.5Z"
+  else => none
+}
+
+// It hangs below his feet, and the style sheet enlarges it on a small cloth.
 pub view Tag(key_label: Str, note: Str) {
-  <g class="tag" transform="translate(0 {place_radius + 9.0})">
-    <rect x="-46" y="-18" width="92" height="36" rx="18"/>
-    <circle class="key-cap" cx="-28" r="18"/>
-    <text class="key" x="-28">{key_label}</text>
-    <text class="note" x="16">"♪{note}"</text>
+  live block = punctuation(key_label)
+
+  <g transform="translate(0 {place_radius - 8.0})">
+    <g class="tag">
+      <rect x="-57" width="114" height="44" rx="22"/>
+      <g transform="translate(-35 22)">
+        <circle class="key-cap" r="18.5"/>
+        <text class="key" class.uninked={@block is not none}>{key_label}</text>
+        if @block is some(block) { <path class="indigo" d={block}/> }
+      </g>
+      <text class="note" x="17" y="22"><tspan>"♪"</tspan>{note}</text>
+    </g>
   </g>
 }

@@ -5,7 +5,9 @@ import ../phrase { Ball }
 // The lines are the three Gs, and the stitches are seconds.
 pub view Score(finished: [Ball], unfinished: [Ball], length_ms: Int) {
   <svg>
-    for at in [0, 5, 10] { <line class="stave" x2="100%" y1="{up(at)}%" y2="{up(at)}%"/> }
+    for at in [0, 5, 10] {
+      <line class="stave" x2="100%" y1="{up(at)}%" y2="{up(at)}%"/>
+    }
     for second in 0..=length_ms / 1000 {
       x = across(1000 * second, length_ms)
       <line class="second" x1="{x}%" x2="{x}%" y2="100%"/>
