@@ -74,8 +74,9 @@ h1 {
   white-space: nowrap;
 }
 
-/* Room for two lines keeps the green from moving under a finger when the words change. */
-header p { display: grid; align-items: center; min-height: 2lh; margin: 0; font-size: 1rem; font-style: italic; line-height: 1.25rem; text-align: end }
+.commentary { display: grid; align-items: center }
+.commentary .room { visibility: hidden }
+header p { grid-area: 1 / 1; margin: 0; font-size: 1rem; font-style: italic; line-height: 1.25rem; text-align: end }
 
 footer.selvedge { flex-wrap: wrap; align-items: end; justify-content: center; column-gap: 3vw }
 .group { display: grid; gap: 0.15rem }

@@ -37,15 +37,17 @@ view Page() {
   <main class="light" on.keydown={keys.press(event)} on.pointerup={Speaker.wake()}>
     <header class="selvedge">
       <h1>"Sheep Take the Field"</h1>
-      if game.has_sound {
-        <p role="status">
-          {commentary.scorer_says(game.current.has_begun, game.sheep_count, game.duty)}
-        </p>
-      } else {
-        <p role="alert">
-          "There's no sound. Try reloading, in a recent browser and at an https address."
-        </p>
-      }
+      <div class="commentary">
+        // Room is always kept for the longest words, so that none can move the green.
+        for words in [commentary.welcome, commentary.no_sound] { <p class="room">{words}</p> }
+        if game.has_sound {
+          <p role="status">
+            {commentary.scorer_says(game.current.has_begun, game.sheep_count, game.duty)}
+          </p>
+        } else {
+          <p role="alert">{commentary.no_sound}</p>
+        }
+      </div>
     </header>
     <div class="cloth" class.dusk={game.duty == :asleep}>
       <Ground layout={@shape}/>

@@ -1,5 +1,6 @@
 import sim { always }
 import test_tabs { BrowserTab, css, open_tab, role, wait }
+import ./keepsake { forged }
 import ./overhearing { FakeSpeaker, droning, knocks }
 import ./scoring { home_row }
 
@@ -230,4 +231,26 @@ test "on a phone, the green has most of the screen, and each tag can be read and
 
   tab.tap(css("#tag-9 .tag"))
   expect knocks() == [9]
+}
+
+test "no message moves the green" {
+  set_time_limit(5m)
+  (width, height) = each((320, 640), (568, 320), (650, 800), (720, 800), (900, 600))
+  tab = open_tab("/")
+  tab.set_frame_rate(4)
+  tab.resize(width, height)
+  wait(50ms)
+  cloth = tab.bounding_box(css(".cloth"))
+
+  // The longest of the book's words come when it's full.
+  full = forged(30_000, List.filled(128, (u16(0), u8(1))))
+  for (address, keys) in [("/", "1 a 1 2"), ("/?book={full}", "1"), ("/?book=x", "a")] {
+    tab.visit(address)
+    tab.set_storage_full(true)
+    for key in keys.words() {
+      tab.press(key)
+      expect tab.bounding_box(css(".cloth")) == cloth
+      expect not tab.overflows_horizontally(css("html, .entry"))
+    }
+  }
 }
