@@ -80,10 +80,10 @@
 
 /* The scorebook. A take's marks are wet until it's finished. */
 .stave { stroke: #6982d4; stroke-width: 1 }
-.second { stroke: #6982d4; stroke-width: 2; stroke-dasharray: 2 3 }
-.mark { fill: var(--ochre); stroke: var(--indigo); stroke-width: 1 }
+.second { stroke: #6982d4; stroke-width: 1; stroke-dasharray: 2 3 }
+.marks { fill: var(--ochre); stroke: var(--indigo); stroke-width: 1 }
 .score .misprint { translate: 1.5px 1px }
-.wet .mark { fill: var(--indigo); stroke: var(--cream); stroke-width: 2 }
+.wet.marks { fill: var(--indigo); stroke: var(--cream); stroke-width: 2 }
 
 /* The sheep. */
 .tuft .line { stroke-width: 1.8 }

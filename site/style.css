@@ -44,6 +44,9 @@ main {
   will-change: transform;
 }
 
+/* A layer for every flower and ripple would cost the page's thread more than repainting them. */
+.cloth > .green { will-change: transform, contents }
+
 .cloth::after {
   content: "";
   position: absolute;

@@ -223,14 +223,14 @@ test "the book can be worked by touch, even with a finger on the green" {
 test "the book has a mark for each ball, by time and pitch, and shows our place in the round" {
   set_time_limit(3m)
   tab = fresh_page()
-  expect tab.count(css(".mark, .bookmark")) == 0
+  expect tab.count(css(".marks circle, .bookmark")) == 0
   player = record_phrase(tab)
   player.press_at(2_100, "1")
   player.press_at(3_500, "l")
-  expect tab.count(css(".mark")) == 5 and tab.count(css(".wet .mark")) == 1
+  expect tab.count(css(".marks circle")) == 5 and tab.count(css(".wet circle")) == 1
 
   paper = tab.bounding_box(css(".score svg"))
-  for i, mark in tab.bounding_boxes(css(".mark")) {
+  for i, mark in tab.bounding_boxes(css(".marks circle")) {
     (time, pitch) = [(0.0, 0.0), (0.25, 0.2), (0.5, 0.4), (0.5, 0.6), (0.75, 0.8)][i]
     expect ((mark.x + mark.width / 2.0 - paper.x) / paper.width - time).abs() < 0.01
     expect (1.0 - (mark.y + mark.height / 2.0 - paper.y) / paper.height - pitch).abs() < 0.01
@@ -239,7 +239,7 @@ test "the book has a mark for each ball, by time and pitch, and shows our place 
   player.wait_until(4_800)
   expect ((tab.bounding_box(css(".bookmark")).x - paper.x) / paper.width - 0.4).abs() < 0.015
   tab.click("Stop")
-  expect tab.bounding_box(css(".bookmark")).x == paper.x and tab.count(css(".wet .mark")) == 0
+  expect tab.bounding_box(css(".bookmark")).x == paper.x and tab.count(css(".wet circle")) == 0
 }
 
 test "the book's balls don't look like the player's" {

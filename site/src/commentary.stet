@@ -6,7 +6,9 @@ const numbers = [
   "No", "One", "Two", "Three", "Four", "Five", "Six", "Seven", "Eight", "Nine", "Ten", "Eleven",
 ]
 
-pub const welcome = "Press a fielder's key, or touch him. Leave one out, and a sheep will sing his note."
+pub const welcome =
+  "Press a fielder's key, or touch him. Leave one out, and a sheep will sing his note."
+
 pub const no_sound = "There's no sound. Try reloading, in a recent browser and at an https address."
 
 pub table scorer_says(has_begun: Bool, sheep: Int, duty: Duty) -> Text {

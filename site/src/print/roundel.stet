@@ -44,8 +44,8 @@ view Beads(count: Int) {
 
 // A typeface gives these two very little ink, so they have blocks of their own.
 table punctuation(key_label: Str) -> Text? {
-  ";" => oval(Point(0.0, -8.5), 4.6, 4.6) + "M0 7.6a4.8 4.8 0 1 1 4.8 -4.8Q4.8 12 -4 15L-5 12.6Q-1 11 0 7.6Z"
-  "'" => "M0 -3.5a5.6 5.6 0 1 1 5.6 -5.6Q5.6 2 -4.5 6L-5.8 3.2Q-1 1 0 -3.5Z"
+  ";"  => oval(Point(0.0, -8.5), 4.6, 4.6) + "M0 7.6a4.8 4.8 0 1 1 4.8 -4.8Q4.8 12 -4 15L-5 12.6Q-1 11 0 7.6Z"
+  "'"  => "M0 -3.5a5.6 5.6 0 1 1 5.6 -5.6Q5.6 2 -4.5 6L-5.8 3.2Q-1 1 0 -3.5Z"
   else => none
 }
 

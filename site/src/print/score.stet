@@ -12,18 +12,17 @@ pub view Score(finished: [Ball], unfinished: [Ball], length_ms: Int) {
       x = across(1000 * second, length_ms)
       <line class="second" x1="{x}%" x2="{x}%" y2="100%"/>
     }
-    for i, ball in finished key i { <Mark ball={ball} length_ms={length_ms}/> }
-    <g class="wet">
-      for i, ball in unfinished key i { <Mark ball={ball} length_ms={length_ms}/> }
-    </g>
+    <g class="misprint rust"><Marks balls={finished} length_ms={length_ms}/></g>
+    <g class="marks"><Marks balls={finished} length_ms={length_ms}/></g>
+    <g class="wet marks"><Marks balls={unfinished} length_ms={length_ms}/></g>
   </svg>
 }
 
-view Mark(ball: Ball, length_ms: Int) {
-  live x = across(ball.ms, length_ms)
-
-  <circle class="misprint rust" cx="{@x}%" cy="{up(ball.at)}%" r="3.5"/>
-  <circle class="mark" cx="{@x}%" cy="{up(ball.at)}%" r="3.5"/>
+// They're put off register all together, since each shape that's moved by itself slows every frame.
+view Marks(balls: [Ball], length_ms: Int) {
+  for i, ball in balls key i {
+    <circle cx="{across(ball.ms, length_ms)}%" cy="{up(ball.at)}%" r="3.5"/>
+  }
 }
 
 // It slides over the page as a layer of its own, so a frame repaints nothing.
