@@ -4,11 +4,13 @@ import ./controls { Controls }
 import ./field { Field }
 import ./game
 import ./green { Green }
+import ./keeping
 import ./keys
 import ./notices { Notices }
 import ./print/cloth { Ground, Repeat }
 import ./print/crackle { Crackle }
 import ./print/layout { Layout }
+import ./scorebook { Scorebook }
 import ./session { Session }
 import ./speaker { BrowserSpeaker, Speaker }
 
@@ -21,6 +23,12 @@ claim never uses Session.new except [game.state]
 claim never uses Field.throw_to except [game.play]
 claim never uses Field.wait except [game.play]
 claim never uses Field.new except [game.play, game.state]
+claim never uses Scorebook.write except [game.play]
+claim never uses Scorebook.press except [game.play]
+claim never uses Scorebook.wait except [game.play]
+
+// Nothing else can save over the player's book.
+claim never uses Storage.set except [keeping.take_change]
 
 var shape = Layout.wide
 

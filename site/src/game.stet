@@ -79,6 +79,7 @@ pub fn set_habit(habit: Habit) {
 
 // The book keeps time to the millisecond, so it catches up first.
 fn play_now(move: Move) {
+  proved require move is not :wait(_)
   claim last play(made) returned _ and made == move
   claim before play(_) {
     every play(earlier) returned _ { earlier is :wait(_) }
@@ -102,6 +103,7 @@ fn pass_time(now_ms: F64) {
 }
 
 fn play(move: Move) {
+  proved require if move is :wait(elapsed) { @state.book.can_wait(elapsed) }
   claim Session.apply.calls.size == 1 and Speaker.play.calls.size == 1
   claim before Session.apply(_, made) { made == move }
   claim after Session.apply(session, _) returned cue {
@@ -116,14 +118,20 @@ fn play(move: Move) {
       })
   }
 
+  // Whatever a move leaves in the book is handed on to be kept.
+  claim after Session.apply(session, _) returned _ {
+    keeping.keep(session.book.phrase, session.choices) called
+  }
+
   cue = @state.apply(move)
+  (finished, chosen) = (@state.book.phrase, @state.choices)
 
   // The forecast reaches just as far as the field would go in a hold-up.
   passed_ms = if move is :wait(elapsed) { elapsed } else { 0 }
   balls = @state.book.coming(longest_frame_ms)
   Speaker.play(cue, Forecast { passed_ms, balls, is_held: not @is_shown })
   @has_sound = Speaker.is_connected()
-  keeping.keep(@state.book.phrase, @state.choices)
+  keeping.keep(finished, chosen)
   if move is :wait(elapsed) { @movement.follow(@current.field, elapsed) }
   for i, at in cue.knocks {
     @movement.throw_to(at, i >= cue.knocks.size - @state.bowled.size)

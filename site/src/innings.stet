@@ -49,6 +49,28 @@ pub fn Innings.throw_to(edit self, at: Position) {
   @umpire.interrupt()
 }
 
+// The book's balls act as the player's do. Two that reach a place together make one catch.
+pub fn Innings.throw_to_each(edit self, targets: [Position]) {
+  claim @has_begun == (old @has_begun or targets != [])
+  claim if targets == [] {
+    identical(self, old self)
+  } else {
+    every habit: Habit { @duty(habit) == :standing }
+  }
+
+  claim every at, place in old @field.places {
+    @field.places[at] == if targets.has(at) { place.after_catch() } else { place }
+  }
+
+  for i, target in targets {
+    invariant every at, place in old @field.places {
+      @field.places[at] == if targets[..i].has(at) { place.after_catch() } else { place }
+    }
+
+    @throw_to(target)
+  }
+}
+
 // He begins a new habit from its start.
 pub fn Innings.interrupt_umpire(edit self) {
   claim identical(self, Innings { ..old self, umpire: @umpire })

@@ -40,18 +40,29 @@ task report_damage {
 
 pub fn keep(phrase: Phrase, choices: Choices) {
   if phrase == @kept.phrase and choices == @kept.choices { return }
-  if phrase != @kept.phrase { @standing = :unsaved }
-  @kept = Keepsake { phrase, choices }
-  match @standing {
-    :from_link => {}
-    :unsaved => save(@kept)
-    // A mere choice mustn't undo what another tab has recorded since.
-    :saved => save(Keepsake { ..saved() else @kept, choices })
-  }
+  take_change(Keepsake { phrase, choices })
 
   // A reload goes by the address, so any link that's there is dropped or brought up to date.
   if router.query(link_key) is none { return }
   if @standing == :saved { router.replace("/") } else { router.replace("/?book={@kept.code()}") }
+}
+
+fn take_change(changed: Keepsake) {
+  // A changed phrase is saved at once, and a link's is never saved until it's changed.
+  claim if changed.phrase != old @kept.phrase { save(changed) called }
+  claim if changed.phrase == old @kept.phrase and old @standing == :from_link {
+    save never called and @standing == :from_link
+  }
+
+  if changed.phrase != @kept.phrase { @standing = :unsaved }
+  @kept = changed
+  match @standing {
+    :from_link => {}
+    :unsaved => save(changed)
+    // A mere choice mustn't undo what another tab has recorded since.
+    :saved =>
+      save(Keepsake { phrase: saved()?.phrase else changed.phrase, choices: changed.choices })
+  }
 }
 
 fn save(keepsake: Keepsake) {

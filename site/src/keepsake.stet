@@ -17,21 +17,46 @@ const check_size = 4
 
 pub data Keepsake { phrase: Phrase = phrase.blank, choices: Choices = Choices {} }
 
-pub fn Keepsake.code(self) -> Text {
+pub fn Keepsake.code(self) -> Text { sealed(@bytes()) }
+
+// Gives none if any of it is broken, or beyond the limits.
+pub fn Keepsake.from_code(code: Str) -> Keepsake? { Keepsake.from_bytes(try unsealed(code)) }
+
+// A reload or a link gives back exactly what was kept.
+pub proof fn comes_back(kept: Keepsake) { claim Keepsake.from_code(kept.code()) == some(kept) }
+
+spec fn Keepsake.is_spelled_by(self, bytes: [u8]) -> Bool {
+  bytes.size == header_size + ball_size * @phrase.balls.size
+    and bytes[0] == version
+    and bytes[1] == Int(@choices.tuning)
+    and bytes[2] == Int(@choices.patience)
+    and bytes[3] == Int(@choices.habit)
+    and 256 * bytes[4] + bytes[5] == @phrase.length_ms
+    and (every i, ball in @phrase.balls { ball_at(bytes, i) == some(ball) })
+}
+
+fn Keepsake.bytes(self) -> List<u8> {
+  claim @is_spelled_by(result)
+
   Choices { tuning, patience, habit } = @choices
   var bytes: List<u8> = [version, u8(Int(tuning)), u8(Int(patience)), u8(Int(habit))]
   bytes.put_be16(u16(@phrase.length_ms))
-  for ball in @phrase.balls {
+  for done, ball in @phrase.balls {
+    invariant bytes.size == header_size + ball_size * done
+    invariant every i in 0..done { ball_at(bytes, i) == some(@phrase.balls[i]) }
+
     bytes.put_be16(u16(ball.ms))
     bytes.push(u8(2 * ball.at + Int(ball.begins_take)))
   }
 
-  sealed(bytes)
+  bytes
 }
 
-// Gives none if any of it is broken, or beyond the limits.
-pub fn Keepsake.from_code(code: Str) -> Keepsake? {
-  bytes = try unsealed(code)
+fn Keepsake.from_bytes(bytes: [u8]) -> Keepsake? {
+  claim every kept: Keepsake {
+    if kept.is_spelled_by(bytes) { result == some(kept) }
+  }
+
   if bytes.size < header_size or bytes.size % ball_size != 0 or bytes[0] != version { return none }
   choices = Choices {
     tuning: try Tuning.all.get(bytes[1]),
@@ -41,18 +66,13 @@ pub fn Keepsake.from_code(code: Str) -> Keepsake? {
 
   length_ms = try Length.of(try bytes.be16(4))
   var balls = List<Ball>()
-  for i in 0..(bytes.size - header_size) / ball_size {
-    balls.push(try ball_at(bytes, header_size + i * ball_size))
-  }
-
-  if is_phrase(length_ms, balls) {
-    Keepsake { phrase: Phrase(length_ms, balls), choices }
-  } else {
-    none
-  }
+  for i in 0..(bytes.size - header_size) / ball_size { balls.push(try ball_at(bytes, i)) }
+  if not is_phrase(length_ms, balls) { return none }
+  Keepsake { phrase: Phrase(length_ms, balls), choices }
 }
 
-fn ball_at(bytes: [u8], start: Int) -> Ball? {
+fn ball_at(bytes: [u8], index: Int) -> Ball? {
+  start = header_size + ball_size * index
   mark = try bytes.get(start + 2)
   Ball {
     ms: try Beat.of(try bytes.be16(start)),
@@ -62,6 +82,8 @@ fn ball_at(bytes: [u8], start: Int) -> Ball? {
 }
 
 fn sealed(take bytes: List<u8>) -> Text {
+  claim unsealed(result) == some(old bytes)
+
   bytes.put_be32(crc.crc32(0, bytes))
   codec.base64_with(bytes, base64_url_safe)
 }

@@ -36,9 +36,19 @@ pub fn Scorebook.balls(self) -> List<Ball> { @phrase.balls + @unfinished }
 
 pub fn Scorebook.is_going(self) -> Bool { @status is :recording | :playing }
 
+spec fn Scorebook.is_first_take(self) -> Bool { @is_going() and @phrase.balls.is_empty() }
+
 pub fn Scorebook.is_full(self) -> Bool { @phrase.balls.size + @unfinished.size == most_balls }
 
 pub fn Scorebook.write(edit self, at: Position) {
+  claim @phrase == old @phrase and @position_ms == old @position_ms
+  claim if old @status is :waiting | :recording and (old @balls()).size < 128 {
+    ball = Ball { ms: @position_ms, at, begins_take: (old @unfinished).is_empty() }
+    @unfinished == old @unfinished + [ball] and @status == :recording
+  } else {
+    self == old self
+  }
+
   if @status is not :waiting | :recording or @is_full() { return }
   @unfinished.push(Ball { ms: @position_ms, at, begins_take: @unfinished.is_empty() })
   @status = :recording
@@ -46,6 +56,38 @@ pub fn Scorebook.write(edit self, at: Position) {
 
 // Gives the balls that are bowled at once.
 pub fn Scorebook.press(edit self, button: Button) -> List<Ball> {
+  claim @status == match (button, old @status) {
+    (:record, :empty) => Status.waiting
+    (_, :empty | :waiting) => :empty
+    (:record, :stopped | :playing) => :recording
+    (:record, :recording) | (:play_or_stop, :stopped) => :playing
+    (:play_or_stop, _) => :stopped
+    (:rub_out, _) if @phrase.balls.is_empty() => :empty
+    (:rub_out, :stopped) => :stopped
+    (:rub_out, _) => :playing
+  }
+
+  // Only rubbing out loses a ball, and only a first take sets the length.
+  claim @unfinished == []
+  claim if button != :rub_out {
+    @phrase.balls == old @balls()
+      and ((old @phrase).balls.is_empty() or @phrase.length_ms == old @phrase.length_ms)
+  } else {
+    @phrase
+      == if old @status == :recording { old @phrase } else { (old @phrase).without_last_take() }
+  }
+
+  claim if button != :rub_out and old @is_first_take() {
+    0 <= @phrase.length_ms - max(1_000, old @position_ms) <= 1
+  }
+
+  // It either starts from the top, or keeps its place and bowls nothing.
+  claim if @is_going() and (not old @is_going() or old @position_ms == @phrase.length_ms) {
+    @position_ms == 0 and result == @balls().filter(ball => ball.ms == 0)
+  } else {
+    result == [] and (not @is_going() or @position_ms == old @position_ms)
+  }
+
   match (button, @status) {
     (:record, :empty) => @status = :waiting
     (_, :empty | :waiting) => @status = :empty
@@ -112,13 +154,29 @@ pub fn Scorebook.ms_until(self, ball: Ball) -> Int {
 
 // The balls that will be bowled soon, in order, unless something is pressed.
 pub fn Scorebook.coming(self, within_ms: Int) -> List<Due> {
+  spec soon = @balls()
+    .map(ball => Due { in_ms: @ms_until(ball), at: ball.at })
+    .filter(ball => ball.in_ms <= within_ms)
+  claim if @is_going() { is_permutation(result, soon) } else { result == [] }
+  claim every i in 1..result.size { result[i - 1].in_ms <= result[i].in_ms }
+
   if not @is_going() { return [] }
   due = @balls().map(ball => Due { in_ms: @ms_until(ball), at: ball.at })
   due.filter(ball => ball.in_ms <= within_ms).sorted_by(ball => ball.in_ms)
 }
 
-// As much of `elapsed` as can pass without going beyond a ball, or the end of the round.
+// Whether this much time can pass without going beyond a ball, or the end of the round.
+pub spec fn Scorebook.can_wait(self, elapsed: Int) -> Bool {
+  not @is_going()
+    or (@position_ms + elapsed <= @phrase.length_ms
+      and (every ball in @balls() { elapsed <= @ms_until(ball) }))
+}
+
+// As much of `elapsed` as can pass at once.
 pub fn Scorebook.next_step(self, elapsed: Elapsed) -> Elapsed {
+  claim @can_wait(result) and result <= elapsed and (result > 0 or elapsed == 0)
+  claim @is_going() or result == elapsed
+
   if not @is_going() { return elapsed }
   var step = min(Int(elapsed), @phrase.length_ms - @position_ms)
   for ball in @balls() { step = min(step, @ms_until(ball)) }
@@ -127,7 +185,27 @@ pub fn Scorebook.next_step(self, elapsed: Elapsed) -> Elapsed {
 
 // Gives the balls whose turn has come.
 pub fn Scorebook.wait(edit self, elapsed: Elapsed) -> List<Ball> {
-  require @next_step(elapsed) == elapsed
+  proved require @can_wait(elapsed)
+  claim @balls() == old @balls() and @phrase.length_ms == old @phrase.length_ms
+  claim if old @is_going() {
+    result == @balls().filter(ball => (old self).ms_until(ball) == elapsed)
+      and @is_going()
+      and @position_ms
+        == (if old @position_ms + elapsed == @phrase.length_ms {
+          0
+        } else {
+          old @position_ms + elapsed
+        })
+  } else {
+    result == [] and self == old self
+  }
+
+  // Time ends no take but the first, and that only at thirty seconds.
+  claim if old @is_first_take() and old @position_ms + elapsed == 30_000 {
+    @status == :playing
+  } else {
+    @status == old @status and @phrase == old @phrase
+  }
 
   if not @is_going() or elapsed == 0 { return [] }
   if @position_ms + elapsed < @phrase.length_ms {
@@ -139,4 +217,29 @@ pub fn Scorebook.wait(edit self, elapsed: Elapsed) -> List<Ball> {
   }
 
   @balls_at(@position_ms)
+}
+
+// However a round's time is split up, and wherever it's counted from, it bowls each ball in the
+// book once, at its own time, and nothing else. This is only here to be proved.
+pub fn round_is_exact(start: Scorebook, frames: fn(Int) -> u8) -> ProofOnly<Bool> {
+  proved require start.is_going()
+  claim result
+
+  length_ms = start.phrase.length_ms
+  var book = start, passed = 0, bowled = List<Ball>()
+  while passed < length_ms {
+    invariant 0 <= passed <= length_ms and book.is_going()
+    invariant book.balls() == start.balls() and book.phrase.length_ms == length_ms
+    invariant book.position_ms - start.position_ms == passed
+      or book.position_ms - start.position_ms == passed - length_ms
+    invariant is_permutation(bowled, start.balls().filter(ball => start.ms_until(ball) <= passed))
+
+    step = book.next_step(u32(min(1 + Int(frames(passed)), length_ms - passed)))
+    passed += step
+    due = book.wait(step)
+    prove due == start.balls().filter(ball => start.ms_until(ball) == passed)
+    bowled.extend(due)
+  }
+
+  proof_only(is_permutation(bowled, start.balls()) and book.position_ms == start.position_ms)
 }

@@ -36,7 +36,7 @@ pub spec fn Session.sounds_like(self, cue: Cue) -> Bool {
 
 pub fn Session.apply(edit self, move: Move) -> Cue {
   // Time stops at each of the book's balls, so that it finds the field as a throw would.
-  require if move is :wait(elapsed) { @book.next_step(elapsed) == elapsed }
+  proved require if move is :wait(elapsed) { @book.can_wait(elapsed) }
 
   claim @sounds_like(result)
   claim @choices == if move is :choose(choices) { choices } else { old @choices }
@@ -56,6 +56,30 @@ pub fn Session.apply(edit self, move: Move) -> Cue {
   // The page never plays by itself unless it's been asked to.
   claim result.knocks == @bowled or move is :throw_to(_) or @choices.habit == :plays_on
   claim @bowled == [] or @book.is_going()
+
+  // Time bowls just the balls whose turn it is, and only the player's own throws are written.
+  claim match move {
+    :throw_to(_) => @bowled == [] and @book.phrase == old @book.phrase
+    :wait(elapsed) => {
+      due = @book.balls().filter(ball => (old @book).ms_until(ball) == elapsed)
+      @book.balls() == old @book.balls()
+        and @bowled == if old @book.is_going() { due.map(ball => ball.at) } else { [] }
+    }
+    :call_dog => @book.phrase == old @book.phrase and @book.status is :empty | :stopped
+    :choose(_) => @book == old @book
+    :press(_) => @book.balls().is_prefix_of(old @book.balls())
+  }
+
+  claim if move is :throw_to(at) {
+    Scorebook.write.calls.size == 1 and Scorebook.write(at: at) called
+  }
+
+  claim if move is :press(button) {
+    Scorebook.press.calls.size == 1
+      and last Scorebook.press(_, pressed) returned balls
+      and pressed == button
+      and @bowled == balls.map(ball => ball.at)
+  }
 
   // Apart from the dog, only time and a knock change a place, and every knock is a catch.
   claim if move != :call_dog {
@@ -92,7 +116,7 @@ pub fn Session.apply(edit self, move: Move) -> Cue {
     :press(button) => @bowled = @book.press(button).map(ball => ball.at)
   }
 
-  for at in @bowled { @innings.throw_to(at) }
+  @innings.throw_to_each(@bowled)
   knocks.extend(@bowled)
 
   Cue { tuning: @choices.tuning, parts: @innings.parts(@choices.habit), knocks }
