@@ -12,18 +12,7 @@ pub view Book() {
 
   <section class="book" aria-label="Scorebook">
     <div class="buttons">
-      // It marks a beat, so like a place it acts as it goes down.
-      <button
-        class="record"
-        aria-pressed={@is_taking}
-        aria-keyshortcuts="1"
-        on.pointerdown={if event.button == 0 { game.press(:record) }}
-        on.click={if event.click_count == 0 { game.press(:record) }}
-        on.keydown.enter={if event.repeat { event.prevent_default() }}
-      >
-        "Record"
-        <span class="shortcut" aria-hidden="true">"1"</span>
-      </button>
+      <RecordButton is_taking={@is_taking}/>
       <button
         aria-disabled={@status == :empty}
         aria-keyshortcuts="2"
@@ -57,4 +46,29 @@ pub view Book() {
       </div>
     </div>
   </section>
+}
+
+// It marks a beat, so like a place it acts as it goes down. The click that follows mustn't undo
+// that, but a keyboard or a screen reader may send just the click.
+view RecordButton(is_taking: Bool) {
+  var is_down = false
+
+  <button
+    class="record"
+    aria-pressed={is_taking}
+    aria-keyshortcuts="1"
+    on.pointerdown={
+      @is_down = event.button == 0
+      if @is_down { game.press(:record) }
+    }
+    on.click={if not replace(edit @is_down, false) { game.press(:record) }}
+    on.keydown={
+      if event.key is not "Enter" | " " { return }
+      @is_down = false
+      if event.repeat and event.key == "Enter" { event.prevent_default() }
+    }
+  >
+    "Record"
+    <span class="shortcut" aria-hidden="true">"1"</span>
+  </button>
 }

@@ -198,6 +198,20 @@ test "a key that's held presses its button once" {
   expect book_says(tab) == "Waiting for your first throw."
 }
 
+test "Record acts once for a press, a bare click or a key, even after a press that slid off it" {
+  set_time_limit(3m)
+  tab = fresh_page()
+  tab.hover("Record")
+  tab.pointer_down()
+  expect book_says(tab) == "Waiting for your first throw."
+  tab.point_at(css("h1"), 5.0, 5.0)
+  tab.pointer_up()
+  tab.press_in("Record", "space")
+  expect book_says(tab) == "Empty. Record a phrase."
+  tab.fire_event("Record", "click")
+  expect book_says(tab) == "Waiting for your first throw."
+}
+
 test "the book can be worked by touch, even with a finger on the green" {
   set_time_limit(3m)
   tab = fresh_page()
