@@ -4,7 +4,7 @@
 import { setTimeout as sleep } from "node:timers/promises"
 import { crc32 } from "node:zlib"
 import { withPage } from "./support/chromium.mjs"
-import { blockSize, findKnocks } from "./support/hearing.mjs"
+import { blockSize, findKnocks, humOf } from "./support/hearing.mjs"
 import { harshness, report } from "./support/judge.mjs"
 import { eavesdrop, keys } from "./support/player.mjs"
 
@@ -15,6 +15,7 @@ const holdUpMs = 250
 // A ball is a time and a place.
 const tune = { lengthMs: 2000, balls: [[0, 0], [500, 2], [1000, 4], [1000, 6], [1500, 8]] }
 const run = { lengthMs: 1000, balls: Array.from({ length: 10 }, (_, i) => [100 * i, (3 * i) % 11]) }
+const sparse = { lengthMs: 4400, balls: [[0, 0]] }
 const densest = { lengthMs: 1000, balls: Array.from({ length: 128 }, (_, i) => [Math.floor(7.8 * i), (4 * i) % 11]) }
 
 // In Noon, with the least patience. keepsake.stet has the format.
@@ -79,7 +80,7 @@ await withPage(eavesdrop, async (page) => {
   }
 
   // Plays the phrase while `perform` runs, which gives the places that it threw to, and then stops it.
-  async function check(name, phrase, { slowdown = 1, isAsleep = false, limitMs = onTimeMs }, perform) {
+  async function check(name, phrase, { slowdown = 1, isAsleep = false, limitMs = onTimeMs, otherFaults = () => [] }, perform) {
     await evaluate(`delete window.takeTape, location.search = "?book=${codeOf(phrase)}"`)
     await until(`"takeTape" in window`)
     if (!isAsleep) {
@@ -112,6 +113,7 @@ await withPage(eavesdrop, async (page) => {
       ...(strays.length ? [`${strays.length} sounds weren't the knock that was due`] : []),
       ...(errors.some((ms) => Math.abs(ms) > limitMs) ? ["a knock wasn't on time"] : []),
       ...harshness(tape, knocks),
+      ...otherFaults(tape, knocks, starts),
     ])
   }
 
@@ -135,6 +137,17 @@ await withPage(eavesdrop, async (page) => {
     await sleep(300)
     for (const at of places) await Promise.all([press(keys[at]), sleep(500)])
     return places
+  })
+
+  // The page is too busy to bowl the ball that finds her, so only its booking can silence her.
+  function* wrongHum(tape, knocks, starts) {
+    const isHumming = (fromMs, toMs) => humOf(0, tape, knocks, ...[fromMs, toMs].map((ms) => starts[1] + Math.round((ms * tape.rate) / 1000))) > 0.008
+    if (!isHumming(-100, 0)) yield "the sheep wasn't humming before her knock"
+    if (isHumming(50, 130)) yield "the sheep hummed on after her knock"
+  }
+  await check("to a sheep", sparse, { otherFaults: wrongHum }, async () => {
+    await sleep(4250)
+    await inFrame(350)
   })
 
   // One ball falls inside the hold-up's first quarter of a second, and the next well outside it.

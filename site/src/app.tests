@@ -193,6 +193,29 @@ test "the drones match the picture after every event and frame, whichever contro
   )
 }
 
+test "the drones match the picture after every event and frame, with the book going round" {
+  set_time_limit(3m)
+  tab = open_tab("/")
+  tab.set_frame_rate(5)
+  tab.click("4 s")
+  always(
+    () => droning() == taken_places(tab),
+    () => {
+      // The round is long enough for sheep to take the places that are in it.
+      for key in ["1", "a", "1", "1", "d", "2", "2"] {
+        tab.press(key)
+        wait(if key == "a" { 5s } else { 1.5s })
+      }
+
+      wait(5s)
+      expect tab.count(css("#fielder-0 .tuft")) > 1
+      tab.click("Rub out")
+      wait(5s)
+      expect droning().has(2)
+    },
+  )
+}
+
 test "random play leaves the drones matching the sheep" {
   set_time_limit(120s)
   tab = open_tab("/")
