@@ -62,13 +62,7 @@ pub fn Innings.throw_to_each(edit self, targets: [Position]) {
     @field.places[at] == if targets.has(at) { place.after_catch() } else { place }
   }
 
-  for i, target in targets {
-    invariant every at, place in old @field.places {
-      @field.places[at] == if targets[..i].has(at) { place.after_catch() } else { place }
-    }
-
-    @throw_to(target)
-  }
+  for target in targets { @throw_to(target) }
 }
 
 // He begins a new habit from its start.
