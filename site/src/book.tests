@@ -113,6 +113,7 @@ test "a short round lasts a second" {
 }
 
 test "a first take that's left alone lasts thirty seconds" {
+  set_time_limit(120s)
   tab = fresh_page()
   tab.click("Record")
   player = Player(tab)

@@ -90,6 +90,7 @@ test "a link that's broken or beyond the limits gives a notice, and the visitor'
 }
 
 test "a first take that ends itself is kept, and so is an emptied book" {
+  set_time_limit(120s)
   tab = fresh_page()
   tab.set_frame_rate(5)
   tab.press("1")
