@@ -1,6 +1,7 @@
 // The scorebook writes down the player's throws, and bowls them again in every round.
 import ./field { Elapsed, Position }
 import ./phrase { Ball, Beat, Length, Phrase, most_balls, shortest_round_ms }
+import ./steps { time_of }
 
 pub type Status = empty | waiting | recording | playing | stopped
 pub type Button = record | play_or_stop | rub_out
@@ -8,13 +9,19 @@ pub type Button = record | play_or_stop | rub_out
 // A ball that's on its way.
 pub data Due { in_ms: Int, at: Position }
 
-// `unfinished` is the take that's being recorded. Every ball up to `position_ms`, and at it, has
-// had its turn in this round, so a throw that's written there repeats from the next.
+// When a ball is bowled in one round. The ball itself stays as it was thrown.
+pub data Turn { ms: Beat, ball: Ball }
+
+// `unfinished` is the take that's being recorded. While the book is going, `round` has a turn for
+// each ball. Every turn up to `position_ms`, and at it, is over, so a throw that's written there
+// repeats from the next round.
 pub type Scorebook {
   pub readonly phrase: Phrase,
   pub readonly unfinished: List<Ball> = [],
   pub readonly status: Status,
   pub readonly position_ms: Beat = 0,
+  pub readonly is_strict: Bool,
+  pub readonly round: List<Turn> = [],
 }
   claim @phrase.balls.size + @unfinished.size <= most_balls
   claim @position_ms < @phrase.length_ms and (@is_going() or @position_ms == 0)
@@ -25,11 +32,19 @@ pub type Scorebook {
       and ball.begins_take == (i == 0)
       and (not @phrase.balls.is_empty() or ball.ms <= @position_ms)
   }
+  claim @round.map(turn => turn.ball) == if @is_going() { @balls() } else { [] }
+  // However the switch is used, a ball is only ever bowled where it was thrown or at its step.
+  claim every turn in @round {
+    turn.ms == turn.ball.ms
+      or (not @phrase.balls.is_empty() and turn.ms == time_of(turn.ball, @phrase.length_ms, true))
+  }
+  claim every method except [set_strict] { @is_strict == old @is_strict }
 
-pub fn Scorebook.new(take phrase: Phrase) -> Scorebook {
+pub fn Scorebook.new(take phrase: Phrase, is_strict: Bool = false) -> Scorebook {
   claim result.phrase == phrase and result.status is :empty | :stopped
+  claim result.is_strict == is_strict
 
-  Scorebook { phrase, status: if phrase.balls.is_empty() { :empty } else { :stopped } }
+  Scorebook { phrase, status: if phrase.balls.is_empty() { :empty } else { :stopped }, is_strict }
 }
 
 pub fn Scorebook.balls(self) -> List<Ball> { @phrase.balls + @unfinished }
@@ -40,17 +55,56 @@ spec fn Scorebook.is_first_take(self) -> Bool { @is_going() and @phrase.balls.is
 
 pub fn Scorebook.is_full(self) -> Bool { @phrase.balls.size + @unfinished.size == most_balls }
 
+// The turns of a round that begins with the book as it is now.
+pub fn Scorebook.next_round(self) -> List<Turn> {
+  turns_of(@balls(), @phrase.length_ms, @is_strict)
+}
+
+pub fn turns_of(balls: [Ball], length_ms: Length, is_strict: Bool) -> List<Turn> {
+  balls.map(ball => Turn { ms: time_of(ball, length_ms, is_strict), ball })
+}
+
+// The balls that this round has yet to bowl.
+spec fn Scorebook.to_come(self) -> [Ball] {
+  @round.filter(turn => turn.ms > @position_ms).map(turn => turn.ball)
+}
+
+// A turn that's over stays over. One that would be moved into the past stays where it is, and so do
+// any that are due with it, so that none overtakes another.
+pub fn Scorebook.set_strict(edit self, is_strict: Bool) {
+  claim self == Scorebook { ..old self, is_strict, round: @round }
+  claim @to_come() == old @to_come()
+  claim if is_strict == old @is_strict { self == old self }
+
+  if is_strict == @is_strict { return }
+  @is_strict = is_strict
+  (now_ms, length_ms) = (@position_ms, @phrase.length_ms)
+  missed = @round.filter(turn => time_of(turn.ball, length_ms, is_strict) <= now_ms)
+  @round = @round.map(turn => {
+    stays = turn.ms <= now_ms or missed.any(other => other.ms == turn.ms)
+    if stays {
+      turn
+    } else {
+      Turn { ..turn, ms: time_of(turn.ball, length_ms, is_strict) }
+    }
+  })
+}
+
 pub fn Scorebook.write(edit self, at: Position) {
   claim @phrase == old @phrase and @position_ms == old @position_ms
   claim if old @status is :waiting | :recording and (old @balls()).size < 128 {
     ball = Ball { ms: @position_ms, at, begins_take: (old @unfinished).is_empty() }
-    @unfinished == old @unfinished + [ball] and @status == :recording
+    @unfinished == old @unfinished + [ball]
+      and @round == old @round + [Turn { ms: @position_ms, ball }]
+      and @status == :recording
   } else {
     self == old self
   }
 
   if @status is not :waiting | :recording or @is_full() { return }
-  @unfinished.push(Ball { ms: @position_ms, at, begins_take: @unfinished.is_empty() })
+  thrown = Ball { ms: @position_ms, at, begins_take: @unfinished.is_empty() }
+  @unfinished.push(thrown)
+  @round.push(Turn { ms: @position_ms, ball: thrown })
   @status = :recording
 }
 
@@ -83,15 +137,18 @@ pub fn Scorebook.press(edit self, button: Button) -> List<Ball> {
 
   // It either starts from the top, or keeps its place and bowls nothing.
   claim if @is_going() and (not old @is_going() or old @position_ms == @phrase.length_ms) {
-    @position_ms == 0 and result == @balls().filter(ball => ball.ms == 0)
+    @position_ms == 0 and @round == @next_round() and result == @balls_at(0)
   } else {
-    result == [] and (not @is_going() or @position_ms == old @position_ms)
+    result == []
+      and (not @is_going() or @position_ms == old @position_ms)
+      and @round.is_prefix_of(old @round)
   }
 
   match (button, @status) {
     (:record, :empty) => @status = :waiting
     (_, :empty | :waiting) => @status = :empty
     (:record | :play_or_stop, :stopped) => {
+      @round = @next_round()
       @status = if button == :record { :recording } else { :playing }
       return @balls_at(0)
     }
@@ -109,7 +166,7 @@ pub fn Scorebook.press(edit self, button: Button) -> List<Ball> {
 }
 
 // Stops, and keeps only the finished takes.
-pub fn Scorebook.abandon(edit self) { self = Scorebook(@phrase) }
+pub fn Scorebook.abandon(edit self) { self = Scorebook(@phrase, is_strict: @is_strict) }
 
 // A first take fixes the round's length. Unless that's padded, the round is then back at its top.
 fn Scorebook.finish_take(edit self) -> List<Ball> {
@@ -133,43 +190,49 @@ fn Scorebook.finish_take(edit self) -> List<Ball> {
   @status = :playing
   if @position_ms < length_ms { return [] }
   @position_ms = 0
+  @round = @next_round()
   @balls_at(0)
 }
 
 fn Scorebook.rub_out(edit self) {
   phrase = if @status == :recording { @phrase } else { @phrase.without_last_take() }
-  self = if phrase.balls.is_empty() or not @is_going() {
-    Scorebook(phrase)
-  } else {
-    Scorebook { phrase, status: :playing, position_ms: @position_ms }
+  if phrase.balls.is_empty() or not @is_going() {
+    self = Scorebook(phrase, is_strict: @is_strict)
+    return
   }
+
+  @round.truncate(phrase.balls.size)
+  @phrase = phrase
+  @unfinished = []
+  @status = :playing
 }
 
-fn Scorebook.balls_at(self, ms: Beat) -> List<Ball> { @balls().filter(ball => ball.ms == ms) }
-
-// How long it is until a ball's next turn.
-pub fn Scorebook.ms_until(self, ball: Ball) -> Int {
-  ball.ms - @position_ms + (if ball.ms > @position_ms { 0 } else { @phrase.length_ms })
+pub fn Scorebook.balls_at(self, ms: Beat) -> List<Ball> {
+  @round.filter(turn => turn.ms == ms).map(turn => turn.ball)
 }
 
 // The balls that will be bowled soon, in order, unless something is pressed.
 pub fn Scorebook.coming(self, within_ms: Int) -> List<Due> {
-  spec soon = @balls()
-    .map(ball => Due { in_ms: @ms_until(ball), at: ball.at })
-    .filter(ball => ball.in_ms <= within_ms)
+  spec soon = (@dues(@round, 0) + @dues(@next_round(), @phrase.length_ms)).filter(
+    ball => 0 < ball.in_ms <= within_ms
+  )
   claim if @is_going() { is_permutation(result, soon) } else { result == [] }
   claim every i in 1..result.size { result[i - 1].in_ms <= result[i].in_ms }
 
   if not @is_going() { return [] }
-  due = @balls().map(ball => Due { in_ms: @ms_until(ball), at: ball.at })
-  due.filter(ball => ball.in_ms <= within_ms).sorted_by(ball => ball.in_ms)
+  due = @dues(@round, 0) + @dues(@next_round(), @phrase.length_ms)
+  due.filter(ball => 0 < ball.in_ms <= within_ms).sorted_by(ball => ball.in_ms)
+}
+
+fn Scorebook.dues(self, turns: [Turn], top_ms: Int) -> List<Due> {
+  turns.map(turn => Due { in_ms: top_ms + turn.ms - @position_ms, at: turn.ball.at })
 }
 
 // Whether this much time can pass without going beyond a ball, or the end of the round.
 pub spec fn Scorebook.can_wait(self, elapsed: Int) -> Bool {
   not @is_going()
     or (@position_ms + elapsed <= @phrase.length_ms
-      and (every ball in @balls() { elapsed <= @ms_until(ball) }))
+      and (every turn in @round { not (@position_ms < turn.ms < @position_ms + elapsed) }))
 }
 
 // As much of `elapsed` as can pass at once.
@@ -179,7 +242,10 @@ pub fn Scorebook.next_step(self, elapsed: Elapsed) -> Elapsed {
 
   if not @is_going() { return elapsed }
   var step = min(Int(elapsed), @phrase.length_ms - @position_ms)
-  for ball in @balls() { step = min(step, @ms_until(ball)) }
+  for turn in @round {
+    if turn.ms > @position_ms { step = min(step, turn.ms - @position_ms) }
+  }
+
   u32(step)
 }
 
@@ -187,15 +253,14 @@ pub fn Scorebook.next_step(self, elapsed: Elapsed) -> Elapsed {
 pub fn Scorebook.wait(edit self, elapsed: Elapsed) -> List<Ball> {
   proved require @can_wait(elapsed)
   claim @balls() == old @balls() and @phrase.length_ms == old @phrase.length_ms
-  claim if old @is_going() {
-    result == @balls().filter(ball => (old self).ms_until(ball) == elapsed)
-      and @is_going()
-      and @position_ms
-        == (if old @position_ms + elapsed == @phrase.length_ms {
-          0
-        } else {
-          old @position_ms + elapsed
-        })
+  claim if old @is_going() and elapsed > 0 {
+    @is_going()
+      and result == @balls_at(@position_ms)
+      and if old @position_ms + elapsed == @phrase.length_ms {
+        @position_ms == 0 and @round == @next_round()
+      } else {
+        @position_ms == old @position_ms + elapsed and @round == old @round
+      }
   } else {
     result == [] and self == old self
   }
@@ -210,19 +275,29 @@ pub fn Scorebook.wait(edit self, elapsed: Elapsed) -> List<Ball> {
   if not @is_going() or elapsed == 0 { return [] }
   if @position_ms + elapsed < @phrase.length_ms {
     @position_ms += elapsed
-  } else if @phrase.balls.is_empty() {
-    self = Scorebook { phrase: Phrase(@phrase.length_ms, @unfinished), status: :playing }
-  } else {
-    @position_ms = 0
+    return @balls_at(@position_ms)
   }
 
-  @balls_at(@position_ms)
+  if @phrase.balls.is_empty() {
+    @phrase = Phrase(@phrase.length_ms, @unfinished)
+    @unfinished = []
+    @status = :playing
+  }
+
+  @position_ms = 0
+  @round = @next_round()
+  @balls_at(0)
+}
+
+// How long it is until a turn comes round again, if the next round is like this one.
+spec fn Scorebook.ms_until(self, turn: Turn) -> Int {
+  turn.ms - @position_ms + (if turn.ms > @position_ms { 0 } else { @phrase.length_ms })
 }
 
 // However a round's time is split up, and wherever it's counted from, it bowls each ball in the
 // book once, at its own time, and nothing else. This is only here to be proved.
 pub fn round_is_exact(start: Scorebook, frames: fn(Int) -> u8) -> ProofOnly<Bool> {
-  proved require start.is_going()
+  proved require start.is_going() and start.round == start.next_round()
   claim result
 
   length_ms = start.phrase.length_ms
@@ -230,14 +305,18 @@ pub fn round_is_exact(start: Scorebook, frames: fn(Int) -> u8) -> ProofOnly<Bool
   while passed < length_ms {
     invariant 0 <= passed <= length_ms and book.is_going()
     invariant book.balls() == start.balls() and book.phrase.length_ms == length_ms
+    invariant book.round == start.round and book.is_strict == start.is_strict
     invariant book.position_ms - start.position_ms == passed
       or book.position_ms - start.position_ms == passed - length_ms
-    invariant is_permutation(bowled, start.balls().filter(ball => start.ms_until(ball) <= passed))
+    invariant is_permutation(
+      bowled,
+      start.round.filter(turn => start.ms_until(turn) <= passed).map(turn => turn.ball),
+    )
 
     step = book.next_step(u32(min(1 + Int(frames(passed)), length_ms - passed)))
     passed += step
     due = book.wait(step)
-    prove due == start.balls().filter(ball => start.ms_until(ball) == passed)
+    prove due == start.round.filter(turn => start.ms_until(turn) == passed).map(turn => turn.ball)
     bowled.extend(due)
   }
 

@@ -127,3 +127,71 @@ test "the book holds the first 128 balls" {
   _ = book.press(:play_or_stop)
   expect book.phrase.balls.map(ball => Int(ball.at)) == List.filled_by(128, i => i % 11)
 }
+
+// A stopped round of two seconds, with a ball at each of these times to places 0, 1 and so on.
+fn stopped(times: [Beat], is_strict: Bool) -> Scorebook {
+  balls = List.filled_by(times.size, at => Ball { ms: times[at], at, begins_take: at == 0 })
+  Scorebook(Phrase(2_000, balls), is_strict: is_strict)
+}
+
+// It's played for `ms`, and then switched. Gives all that's bowled in the first two rounds.
+fn switched_at(ms: Elapsed, times: [Beat], to_strict: Bool) -> List<(Int, Int)> {
+  var book = stopped(times, not to_strict)
+  before = press(edit book, :play_or_stop).map(at => (0, at)) + listen(edit book, ms)
+  book.set_strict(to_strict)
+  before + listen(edit book, 3_999 - ms).map(((later, at)) => (ms + later, at))
+}
+
+test "strict time bowls each ball at its step, and switching off gives back what was played" {
+  var book = stopped([0, 470, 980, 1_030, 1_950], false)
+  played = book
+  book.set_strict(true)
+  expect press(edit book, :play_or_stop) == [0, 4]
+  for _ in 0..3 {
+    expect listen(edit book, 2_000) == [(500, 1), (1_000, 2), (1_000, 3), (2_000, 0), (2_000, 4)]
+  }
+
+  _ = book.press(:play_or_stop)
+  book.set_strict(false)
+  expect book == played
+}
+
+test "a switch moves the balls that are still to come at once" {
+  expect switched_at(460, [470], true) == [(500, 0), (2_500, 0)]
+  expect switched_at(460, [470], false) == [(470, 0), (2_470, 0)]
+}
+
+test "a switch doesn't give a ball a second turn in the round" {
+  expect switched_at(480, [470], true) == [(470, 0), (2_500, 0)]
+  expect switched_at(1_010, [1_030], false) == [(1_000, 0), (3_030, 0)]
+  expect switched_at(700, [1_950], false) == [(0, 0), (3_950, 0)]
+}
+
+test "a ball whose new time has gone by keeps its old one for that round, and isn't overtaken" {
+  expect switched_at(1_000, [1_030], true) == [(1_030, 0), (3_000, 0)]
+  expect switched_at(700, [1_950], true) == [(1_950, 0), (2_000, 0)]
+  expect switched_at(480, [470, 490], false) == [(500, 0), (500, 1), (2_470, 0), (2_490, 1)]
+}
+
+test "a throw repeats from the next round, even if its step in this one is yet to come" {
+  var book = stopped([0], true)
+  _ = book.press(:record)
+  _ = listen(edit book, 1_460)
+  book.write(8)
+  expect listen(edit book, 490) == []
+  book.write(9)
+  expect listen(edit book, 1_600) == [(50, 0), (50, 9), (1_550, 8)]
+}
+
+test "a first take finds its steps once it has a length, even if it's padded or ends itself" {
+  (taken_ms, length_ms, step_ms) =
+    each((160, 1_000, 125), (1_600, 1_600, 200), (30_000, 30_000, 117))
+  var book = begun()
+  _ = listen(edit book, 150)
+  book.write(1)
+  book.set_strict(true)
+  _ = listen(edit book, u32(taken_ms - 150))
+  if book.status == :recording { _ = book.press(:record) }
+  expect listen(edit book, u32(length_ms - taken_ms)).all(((_, at)) => at == 0)
+  expect listen(edit book, u32(length_ms)) == [(step_ms, 1), (length_ms, 0)]
+}

@@ -61,9 +61,12 @@ pub fn Session.apply(edit self, move: Move) -> Cue {
   claim match move {
     :throw_to(_) => @bowled == [] and @book.phrase == old @book.phrase
     :wait(elapsed) => {
-      due = @book.balls().filter(ball => (old @book).ms_until(ball) == elapsed)
+      due = @book.balls_at(@book.position_ms)
       @book.balls() == old @book.balls()
-        and @bowled == if old @book.is_going() { due.map(ball => ball.at) } else { [] }
+        and @book.is_going() == old @book.is_going()
+        and (not @book.is_going()
+          or @book.position_ms == (old @book.position_ms + elapsed) % @book.phrase.length_ms)
+        and @bowled == if elapsed > 0 { due.map(ball => ball.at) } else { [] }
     }
     :call_dog => @book.phrase == old @book.phrase and @book.status is :empty | :stopped
     :choose(_) => @book == old @book
