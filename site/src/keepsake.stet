@@ -1,7 +1,7 @@
 // What a reload or a link gives back, and the code that both of them hold.
 //
 // A code is some bytes and their CRC-32, in the base64 that suits an address. The bytes are a
-// version, the three choices, the round's length in two, and then three for each ball.
+// version, the choices in three, the round's length in two, and then three for each ball.
 import codec { base64_url_safe }
 import crc
 import ./field { Patience, Position }
@@ -14,6 +14,9 @@ const version = 1
 const header_size = 6
 const ball_size = 3
 const check_size = 4
+
+// Strict time is the top bit of the umpire's byte, so an older code has it off.
+const strict_bit = 128
 
 pub data Keepsake { phrase: Phrase = phrase.blank, choices: Choices = Choices {} }
 
@@ -30,7 +33,7 @@ spec fn Keepsake.is_spelled_by(self, bytes: [u8]) -> Bool {
     and bytes[0] == version
     and bytes[1] == Int(@choices.tuning)
     and bytes[2] == Int(@choices.patience)
-    and bytes[3] == Int(@choices.habit)
+    and bytes[3] == Int(@choices.habit) + strict_bit * Int(@choices.is_strict)
     and 256 * bytes[4] + bytes[5] == @phrase.length_ms
     and (every i, ball in @phrase.balls { ball_at(bytes, i) == some(ball) })
 }
@@ -38,8 +41,9 @@ spec fn Keepsake.is_spelled_by(self, bytes: [u8]) -> Bool {
 fn Keepsake.bytes(self) -> List<u8> {
   claim @is_spelled_by(result)
 
-  Choices { tuning, patience, habit } = @choices
-  var bytes: List<u8> = [version, u8(Int(tuning)), u8(Int(patience)), u8(Int(habit))]
+  Choices { tuning, patience, habit, is_strict } = @choices
+  var bytes: List<u8> = [version, u8(Int(tuning)), u8(Int(patience))]
+  bytes.push(u8(Int(habit) + strict_bit * Int(is_strict)))
   bytes.put_be16(u16(@phrase.length_ms))
   for done, ball in @phrase.balls {
     invariant bytes.size == header_size + ball_size * done
@@ -61,7 +65,8 @@ fn Keepsake.from_bytes(bytes: [u8]) -> Keepsake? {
   choices = Choices {
     tuning: try Tuning.all.get(bytes[1]),
     patience: try Patience.all.get(bytes[2]),
-    habit: try Habit.all.get(bytes[3]),
+    habit: try Habit.all.get(bytes[3] % strict_bit),
+    is_strict: bytes[3] >= strict_bit,
   }
 
   length_ms = try Length.of(try bytes.be16(4))

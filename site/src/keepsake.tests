@@ -1,6 +1,7 @@
 // Both takes of the ticket's third case, in Drizzle. The code was worked out apart from this
 // module, and people's links rely on it.
 pub const five_balls = "AQEAAQfQAAABAfQEA-gIA-gMBdwRWVjWYw"
+const five_strict_balls = "AQEAgQfQAAABAfQEA-gIA-gMBdwR9zMw4g"
 
 // A code with a true checksum, whatever else is wrong with it.
 pub fn forged(length_ms: u16, balls: [(u16, u8)], start: [u8] = [1, 0, 0, 0]) -> Text {
@@ -35,6 +36,9 @@ test "a code that has been given out still means the same" {
   choices = Choices { tuning: :drizzle, patience: :peckish, habit: :counts_sheep }
   kept = Keepsake { phrase: Phrase(2_000, balls), choices }
   expect kept.code() == five_balls and Keepsake.from_code(five_balls) == kept
+
+  strict = Keepsake { ..kept, choices: Choices { ..choices, is_strict: true } }
+  expect strict.code() == five_strict_balls and Keepsake.from_code(five_strict_balls) == strict
 }
 
 test "any book comes back from its code" (length_ms: Length, drawn: List<Ball>, choices: Choices) {
@@ -76,6 +80,7 @@ test "a code is taken up to each limit, and refused beyond it" {
     forged(2_000, [(0, 1)], start: [1, 3, 0, 0]),
     forged(2_000, [(0, 1)], start: [1, 0, 3, 0]),
     forged(2_000, [(0, 1)], start: [1, 0, 0, 3]),
+    forged(2_000, [(0, 1)], start: [1, 0, 0, 131]),
   ]
   for code in refused_codes() + others { expect Keepsake.from_code(code) is none }
 }

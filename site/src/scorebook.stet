@@ -65,7 +65,7 @@ pub fn turns_of(balls: [Ball], length_ms: Length, is_strict: Bool) -> List<Turn>
 }
 
 // The balls that this round has yet to bowl.
-spec fn Scorebook.to_come(self) -> [Ball] {
+pub spec fn Scorebook.to_come(self) -> [Ball] {
   @round.filter(turn => turn.ms > @position_ms).map(turn => turn.ball)
 }
 

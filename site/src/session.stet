@@ -7,7 +7,12 @@ import ./synth/mixer { Cue }
 import ./tuning { Tuning }
 import ./umpire { Habit }
 
-pub data Choices { tuning: Tuning = :noon, patience: Patience = :polite, habit: Habit = :conducts }
+pub data Choices {
+  tuning: Tuning = :noon,
+  patience: Patience = :polite,
+  habit: Habit = :conducts,
+  is_strict: Bool = false,
+}
 
 pub type Move = throw_to(Position) | wait(Elapsed) | call_dog | choose(Choices) | press(Button)
 
@@ -19,6 +24,7 @@ pub type Session {
   pub readonly book: Scorebook,
   pub readonly bowled: List<Position> = [],
 }
+  claim @book.is_strict == @choices.is_strict
 
 pub fn Session.new(take kept: Phrase = phrase.blank, choices: Choices = Choices {}) -> Session {
   claim result.book.phrase == kept and result.choices == choices
@@ -27,7 +33,7 @@ pub fn Session.new(take kept: Phrase = phrase.blank, choices: Choices = Choices 
   // A mixer that has had no cue yet is already right, since silence is the same in any tuning.
   claim result.sounds_like(Cue { ..mixer.silence, tuning: choices.tuning })
 
-  Session { innings: Innings(), choices, book: Scorebook(kept) }
+  Session { innings: Innings(), choices, book: Scorebook(kept, is_strict: choices.is_strict) }
 }
 
 pub spec fn Session.sounds_like(self, cue: Cue) -> Bool {
@@ -69,7 +75,15 @@ pub fn Session.apply(edit self, move: Move) -> Cue {
         and @bowled == if elapsed > 0 { due.map(ball => ball.at) } else { [] }
     }
     :call_dog => @book.phrase == old @book.phrase and @book.status is :empty | :stopped
-    :choose(_) => @book == old @book
+    :choose(_) => if @book.is_strict == old @book.is_strict {
+      @book == old @book
+    } else {
+      @book.phrase == old @book.phrase
+        and @book.unfinished == old @book.unfinished
+        and @book.status == old @book.status
+        and @book.position_ms == old @book.position_ms
+        and @book.to_come() == (old @book).to_come()
+    }
     :press(_) => @book.balls().is_prefix_of(old @book.balls())
   }
 
@@ -115,6 +129,7 @@ pub fn Session.apply(edit self, move: Move) -> Cue {
     :choose(choices) => {
       if choices.habit != @choices.habit { @innings.interrupt_umpire() }
       @choices = choices
+      @book.set_strict(choices.is_strict)
     }
     :press(button) => @bowled = @book.press(button).map(ball => ball.at)
   }

@@ -1,0 +1,115 @@
+// Plays a session a millisecond at a time, with strict time switched at any moment, and holds what
+// it bowls to the ticket's words.
+import ./phrase { Ball, Length, Phrase }
+import ./session { Choices, Move, Session }
+import ./steps { step_by_search }
+
+// Short waits put several switches and throws inside one step.
+type Step = switch | wait(ms: u8) | linger | throw | record | rub_out | restart
+
+// Each ball goes to a place of its own, so that a knock says which ball it was.
+type Trial {
+  session: Session,
+  length_ms: Int,
+  thrown_ms: List<Int>,
+  position_ms: Int = 0,
+  is_strict: Bool = false,
+  // The latest switch in this round.
+  switched_ms: Int? = none,
+  // The balls that have sounded in this round, and the latest that the book bowled.
+  sounded: Set<Int> = Set(),
+  latest: (Int, Int)? = none,
+}
+
+fn Trial.time_of(self, at: Int, is_strict: Bool) -> Int {
+  if is_strict { step_by_search(@thrown_ms[at], @length_ms) } else { @thrown_ms[at] }
+}
+
+fn Trial.make(edit self, move: Move) {
+  _ = @session.apply(move)
+  for at in @session.bowled {
+    expect not @sounded.has(at)
+    @sounded.add(at)
+
+    // Only a switch that came after its time, or in its own step, leaves a ball where it was.
+    due_ms = @time_of(at, @is_strict)
+    if @position_ms != due_ms {
+      switched_ms = @switched_ms else panic("a ball was out of time")
+      expect @position_ms == @time_of(at, not @is_strict)
+      expect due_ms <= switched_ms
+        or (not @is_strict and step_by_search(switched_ms, @length_ms) == @position_ms)
+    }
+
+    if @latest is some((ms, earlier)) and 0 < ms < @position_ms {
+      expect @thrown_ms[earlier] < @thrown_ms[at]
+    }
+
+    @latest = (@position_ms, at)
+  }
+
+  book = @session.book
+  expect book.is_going() and book.position_ms == @position_ms
+  expect book.phrase.length_ms == @length_ms
+  expect book.balls().map(ball => Int(ball.ms)) == @thrown_ms
+}
+
+fn Trial.begin_round(edit self) {
+  @position_ms = 0
+  @switched_ms = none
+  @sounded = Set()
+  @latest = none
+}
+
+fn Trial.wait(edit self, ms: Int) {
+  for _ in 0..ms {
+    @position_ms += 1
+    if @position_ms == @length_ms {
+      for at in 0..@thrown_ms.size { expect @sounded.has(at) }
+      @begin_round()
+    }
+
+    @make(:wait(1))
+  }
+}
+
+test "however it's switched, each round bowls each ball once, in order and in time" (
+  drawn_ms: Length,
+  steps: List<Step>,
+) {
+  set_time_limit(120s)
+  length_ms = 1_000 + drawn_ms % 700
+  thrown_ms: List<Int> = [0, 95, 110, 135, 150, length_ms - 20]
+  balls = List.filled_by(6, at => Ball { ms: thrown_ms[at], at, begins_take: at == 0 })
+  var trial = Trial { session: Session(kept: Phrase(length_ms, balls)), length_ms, thrown_ms }
+  trial.make(:press(:play_or_stop))
+  for step in steps {
+    is_recording = trial.session.book.status == :recording
+    match step {
+      :switch => {
+        trial.is_strict = not trial.is_strict
+        trial.switched_ms = trial.position_ms
+        trial.make(:choose(Choices { is_strict: trial.is_strict }))
+      }
+      :wait(ms) => trial.wait(ms)
+      :linger => trial.wait(13)
+      :throw => if is_recording and trial.thrown_ms.size < 11 {
+        trial.sounded.add(trial.thrown_ms.size)
+        trial.thrown_ms.push(trial.position_ms)
+        trial.make(:throw_to(trial.thrown_ms.size - 1))
+      }
+      :record => trial.make(:press(:record))
+      :rub_out => if is_recording {
+        trial.thrown_ms.truncate(trial.session.book.phrase.balls.size)
+        trial.latest = none
+        trial.make(:press(:rub_out))
+      }
+      :restart => {
+        _ = trial.session.apply(:press(:play_or_stop))
+        trial.begin_round()
+        trial.make(:press(:play_or_stop))
+      }
+    }
+  }
+
+  trial.wait(2 * length_ms)
+}
