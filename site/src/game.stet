@@ -10,7 +10,8 @@ import ./synth/timetable { Forecast }
 import ./tuning { Tuning }
 import ./umpire { Habit }
 
-const longest_frame_ms = 250
+// In a hold-up, the field goes just as far as the book's knocks were booked.
+const longest_frame_ms = timetable.reach_ms
 
 var state = Session(kept: keeping.kept.phrase, choices: keeping.kept.choices)
 pub var movement = Motion {}
@@ -126,9 +127,8 @@ fn play(move: Move) {
   cue = @state.apply(move)
   (finished, chosen) = (@state.book.phrase, @state.choices)
 
-  // The forecast reaches just as far as the field would go in a hold-up.
   passed_ms = if move is :wait(elapsed) { elapsed } else { 0 }
-  balls = @state.book.coming(longest_frame_ms)
+  balls = @state.book.coming()
   Speaker.play(cue, Forecast { passed_ms, balls, is_held: not @is_shown })
   @has_sound = Speaker.is_connected()
   keeping.keep(finished, chosen)

@@ -6,8 +6,8 @@ import ./steps { time_of }
 pub type Status = empty | waiting | recording | playing | stopped
 pub type Button = record | play_or_stop | rub_out
 
-// A ball that's on its way.
-pub data Due { in_ms: Int, at: Position }
+// A ball that's on its way. `number` names its turn in one round, even if a switch then moves it.
+pub data Due { number: Int, in_ms: Int, at: Position }
 
 // When a ball is bowled in one round. The ball itself stays as it was thrown.
 pub data Turn { ms: Beat, ball: Ball }
@@ -22,6 +22,7 @@ pub type Scorebook {
   pub readonly position_ms: Beat = 0,
   pub readonly is_strict: Bool,
   pub readonly round: List<Turn> = [],
+  rounds_ended: Size = 0,
 }
   claim @phrase.balls.size + @unfinished.size <= most_balls
   claim @position_ms < @phrase.length_ms and (@is_going() or @position_ms == 0)
@@ -189,6 +190,13 @@ fn Scorebook.finish_take(edit self) -> List<Ball> {
   @unfinished = []
   @status = :playing
   if @position_ms < length_ms { return [] }
+  @go_round()
+}
+
+fn Scorebook.go_round(edit self) -> List<Ball> {
+  proved require @is_going() and not @phrase.balls.is_empty()
+
+  @rounds_ended += 1
   @position_ms = 0
   @round = @next_round()
   @balls_at(0)
@@ -211,21 +219,26 @@ pub fn Scorebook.balls_at(self, ms: Beat) -> List<Ball> {
   @round.filter(turn => turn.ms == ms).map(turn => turn.ball)
 }
 
-// The balls that will be bowled soon, in order, unless something is pressed.
-pub fn Scorebook.coming(self, within_ms: Int) -> List<Due> {
-  spec soon = (@dues(@round, 0) + @dues(@next_round(), @phrase.length_ms)).filter(
-    ball => 0 < ball.in_ms <= within_ms
-  )
-  claim if @is_going() { is_permutation(result, soon) } else { result == [] }
+// The balls that this round and the next will bowl, in order, unless something is pressed.
+pub fn Scorebook.coming(self) -> List<Due> {
+  spec ahead = @dues(@round, 0).filter(ball => ball.in_ms > 0) + @dues(@next_round(), 1)
+  claim if @is_going() { is_permutation(result, ahead) } else { result == [] }
   claim every i in 1..result.size { result[i - 1].in_ms <= result[i].in_ms }
 
   if not @is_going() { return [] }
-  due = @dues(@round, 0) + @dues(@next_round(), @phrase.length_ms)
-  due.filter(ball => 0 < ball.in_ms <= within_ms).sorted_by(ball => ball.in_ms)
+  var due = @dues(@round, 0).filter(ball => ball.in_ms > 0) + @dues(@next_round(), 1)
+  due.sort_by(ball => ball.in_ms)
+  due
 }
 
-fn Scorebook.dues(self, turns: [Turn], top_ms: Int) -> List<Due> {
-  turns.map(turn => Due { in_ms: top_ms + turn.ms - @position_ms, at: turn.ball.at })
+fn Scorebook.dues(self, turns: [Turn], rounds_ahead: u8) -> List<Due> {
+  first = most_balls * (@rounds_ended + rounds_ahead)
+  top_ms = @phrase.length_ms * rounds_ahead - @position_ms
+  List.filled_by(turns.size, i => Due {
+    number: first + i,
+    in_ms: top_ms + turns[i].ms,
+    at: turns[i].ball.at,
+  })
 }
 
 // Whether this much time can pass without going beyond a ball, or the end of the round.
@@ -284,9 +297,7 @@ pub fn Scorebook.wait(edit self, elapsed: Elapsed) -> List<Ball> {
     @status = :playing
   }
 
-  @position_ms = 0
-  @round = @next_round()
-  @balls_at(0)
+  @go_round()
 }
 
 // How long it is until a turn comes round again, if the next round is like this one.

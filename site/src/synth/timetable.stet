@@ -4,6 +4,10 @@
 import ../field { Elapsed, Position }
 import ../scorebook { Due }
 
+// Only this much of a forecast is booked. The rest is there because a switch of strict time can put
+// off a ball that has just sounded, by as much as a round.
+pub const reach_ms = 250
+
 // `passed_ms` is the time since the last forecast. While it's held, time is standing still.
 pub data Forecast { passed_ms: Elapsed = 0, balls: List<Due> = [], is_held: Bool = false }
 
@@ -26,7 +30,10 @@ pub fn Timetable.revise(
     if ball.in_ms <= 0 and knocks.find(ball.at) is some(i) { _ = knocks.remove(i) }
   }
 
-  @early = early.filter(ball => forecast.balls.has(ball))
-  @booked = forecast.balls.filter(ball => not forecast.is_held and not early.has(ball))
+  sounded = early.map(ball => ball.number)
+  @early = forecast.balls.filter(ball => sounded.has(ball.number))
+  @booked = forecast.balls.filter(
+    ball => not forecast.is_held and ball.in_ms <= reach_ms and not sounded.has(ball.number)
+  )
   heard.map(ball => ball.at) + knocks
 }

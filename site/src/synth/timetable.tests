@@ -1,4 +1,5 @@
-import ../session { Move, Session }
+import ../phrase { Ball, Phrase }
+import ../session { Choices, Move, Session }
 
 // A session and its timetable, with a count of the knocks that each has made on each place.
 type Rig {
@@ -11,7 +12,7 @@ type Rig {
 fn Rig.make(edit self, move: Move, heard_ms: Int, is_held: Bool = false) -> List<Position> {
   cue = @session.apply(move)
   passed_ms = if move is :wait(elapsed) { elapsed } else { 0 }
-  forecast = Forecast { passed_ms, balls: @session.book.coming(250), is_held }
+  forecast = Forecast { passed_ms, balls: @session.book.coming(), is_held }
   knocks = @timetable.revise(heard_ms, cue.knocks, forecast)
   for at in cue.knocks { @bowled[at] += 1 }
   for at in knocks { @sounded[at] += 1 }
@@ -29,6 +30,10 @@ fn Rig.pass(edit self, ms: Elapsed, heard_ms: Int, is_held: Bool = false) {
   }
 }
 
+fn Rig.switch(edit self, heard_ms: Int) -> List<Position> {
+  @make(:choose(Choices { is_strict: not @session.choices.is_strict }), heard_ms)
+}
+
 // A round of one second, halfway between its two balls, which are both to place 3.
 fn going() -> Rig {
   var rig = Rig { session: Session() }
@@ -37,11 +42,11 @@ fn going() -> Rig {
   }
 
   expect rig.make(:press(:play_or_stop), 0) == [3] and rig.make(:wait(50), 50) == []
-  expect rig.timetable.booked == [Due { in_ms: 50, at: 3 }]
+  expect rig.timetable.booked == [Due { number: 1, in_ms: 50, at: 3 }]
   rig
 }
 
-type Step = throw_to(Position) | frame(ms: u8) | hide | record
+type Step = throw_to(Position) | frame(ms: u8) | hide | record | switch
 
 test "each ball sounds once, however the two clocks run" (steps: List<(Step, u8)>) {
   var rig = going()
@@ -52,6 +57,7 @@ test "each ball sounds once, however the two clocks run" (steps: List<(Step, u8)
         :frame(ms) => rig.pass(min(ms, 250), heard_ms)
         :hide => rig.pass(0, heard_ms, is_held: true)
         :record => _ = rig.make(:press(:record), heard_ms)
+        :switch => _ = rig.switch(heard_ms)
       }
 
       for at in 0..11 {
@@ -59,7 +65,7 @@ test "each ball sounds once, however the two clocks run" (steps: List<(Step, u8)
         expect rig.sounded[at] == rig.bowled[at] + early
       }
 
-      expect is_subset(rig.timetable.early, rig.session.book.coming(250))
+      expect is_subset(rig.timetable.early, rig.session.book.coming())
     }
   }
 }
@@ -79,8 +85,36 @@ test "a ball that's called off in time never sounds" {
   expect rig.make(move, 49) == [] and rig.make(:wait(250), 250) == []
 }
 
+// A round of one second, with a ball to place 3 at each of these times, that has gone on for `ms`.
+fn played(times: [u16], is_strict: Bool, ms: Elapsed) -> Rig {
+  balls = times.map(time => Ball { ms: Int(time), at: 3, begins_take: true })
+  var rig = Rig { session: Session(kept: Phrase(1_000, balls), choices: Choices { is_strict }) }
+  _ = rig.make(:press(:play_or_stop), 0)
+  rig.pass(ms, 0)
+  rig
+}
+
+test "a ball that sounds just as a switch puts it off doesn't sound again" {
+  (ball_ms, is_strict, now_ms, knocks) =
+    each((470, false, 465, 1), (520, true, 495, 1), (950, true, 995, 2))
+  var rig = played([u16(ball_ms)], is_strict, u32(now_ms))
+  expect rig.switch(10) == [3]
+  for _ in 0..8 { rig.pass(120, 120) }
+  expect rig.sounded[3] == knocks and rig.bowled[3] == knocks
+}
+
+test "a ball that joins one that has sounded, on the same place and step, is still booked" {
+  var rig = played([470, 520], false, 465)
+  expect rig.switch(10) == [3] and rig.timetable.booked == [Due { number: 1, in_ms: 35, at: 3 }]
+}
+
+test "a ball that ends one round and begins the next is booked for both" {
+  var rig = played([950], false, 900)
+  expect rig.switch(0) == [] and rig.timetable.booked.map(ball => ball.in_ms) == [50, 100]
+}
+
 test "nothing is booked while time stands still" {
   var rig = going()
   expect rig.make(:wait(0), 0, is_held: true) == [] and rig.make(:wait(0), 60_000) == []
-  expect rig.timetable.booked == [Due { in_ms: 50, at: 3 }]
+  expect rig.timetable.booked == [Due { number: 1, in_ms: 50, at: 3 }]
 }
