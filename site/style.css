@@ -133,7 +133,8 @@ footer button, .book button, .slip button {
 .book .record { touch-action: none }
 .book .record[aria-pressed="true"] { color: var(--cream); background: #a52c14; border-color: var(--indigo); box-shadow: 3px 2px var(--ochre) }
 .book .shortcut { padding-inline: 0.3em; font-size: 0.8em; line-height: 1.3; border: 1px solid }
-.entry { display: flex; justify-content: space-between; gap: 0.5rem; margin: 0; overflow: hidden; font-size: 0.8rem; line-height: 1rem; white-space: nowrap }
+.paper { display: grid; grid-template-columns: minmax(0, 1fr) auto; column-gap: 0.5rem }
+.entry { grid-column: 1 / 3; display: flex; justify-content: space-between; gap: 0.5rem; margin: 0; overflow: hidden; font-size: 0.8rem; line-height: 1rem; white-space: nowrap }
 .entry strong { flex: none }
 .entry span { overflow: hidden; text-overflow: ellipsis }
 
@@ -155,13 +156,54 @@ footer button, .book button, .slip button {
 .bookmark { position: absolute; inset: 0 8px; will-change: translate }
 .bookmark::before { content: ""; position: absolute; inset: 0 auto 0 -1px; width: 2px; background: var(--cream) }
 
+/* The switch stands beside the marks that it moves, so it takes no height from the green. */
+.strict {
+  display: grid;
+  grid-template-columns: auto 2em auto;
+  place-content: center;
+  place-items: center;
+  gap: 0.1em 0.3em;
+  padding: 0 0.35em;
+  color: inherit;
+  font-size: 0.9rem;
+  font-weight: 700;
+  line-height: 1;
+  white-space: nowrap;
+  border: 2px solid var(--indigo);
+  box-shadow: 3px 2px var(--ochre);
+  cursor: pointer;
+  touch-action: manipulation;
+  -webkit-user-select: none;
+  user-select: none;
+}
+
+.strict .name { grid-column: 1 / 4 }
+.strict .shortcut { line-height: 1.1 }
+.strict:has(:checked) { color: var(--cream); background: var(--indigo) }
+.strict:has(:focus-visible) { outline: 3px solid var(--rust) }
+
+.strict input {
+  width: 2em;
+  height: 1em;
+  margin: 0;
+  color: inherit;
+  font-size: inherit;
+  background: radial-gradient(closest-side, currentColor 65%, transparent 72%) 0 / 50% 100% no-repeat;
+  border: 1px solid;
+  outline: none;
+}
+
+.strict input:checked { color: var(--ochre); background-position: 100% }
+
 @media (forced-colors: active) {
-  .book .record[aria-pressed="true"] { forced-color-adjust: none; color: HighlightText; background: Highlight; outline-color: CanvasText }
+  .strict input { forced-color-adjust: none; color: CanvasText }
+  .strict input:checked { color: inherit }
+  .strict:has(:checked), .book .record[aria-pressed="true"] { forced-color-adjust: none; color: HighlightText; background: Highlight; outline-color: CanvasText }
 }
 
 @media (max-width: 860px) {
   .book { grid-template-columns: 20rem minmax(0, 1fr); column-gap: 0.8rem }
-  .book button { font-size: 0.78rem }
+  .book button, .strict { font-size: 0.78rem }
 }
 
 /* Notices lie over the title, and leave the green where it is. */
@@ -206,6 +248,7 @@ footer button, .book button, .slip button {
   .book button { height: 2rem; font-size: 0.75rem }
   .entry { font-size: 0.75rem }
   .score { height: 2.2rem }
+  .strict { font-size: 0.75rem }
   header p { font-size: 0.82rem; line-height: 1rem; text-align: center }
   .group { flex: 100%; grid-template-columns: 5.2rem 1fr; align-items: center }
   .group:nth-child(2) { flex: 50%; order: 1 }
@@ -228,11 +271,12 @@ footer button, .book button, .slip button {
   .book button { height: 2.1rem; font-size: 0.66rem }
   .entry { font-size: 0.72rem; line-height: 0.9rem }
   .score { height: 1.9rem }
+  .strict { margin-block: -1px; font-size: 0.66rem }
   .cloth { grid-area: 1 / 2 / 3; border-block: none }
   .selvedge { padding: 0.25rem 0.6rem }
   header.selvedge { flex-direction: column; justify-content: start }
   h1 { font-size: 0.95rem; text-align: center; white-space: normal }
-  header p { font-size: 0.8rem; text-align: center }
+  header p { font-size: 0.8rem; line-height: 1rem; text-align: center }
   .group { flex: 100%; grid-template-columns: none }
   .choices label { padding-inline: 0.1rem; font-size: 0.7rem }
 }

@@ -66,6 +66,11 @@ await withPage(keepStill, async (page) => {
         if (await lookAlike(look, looks.at(i - 1))) faults.push(`the chosen ${group} doesn't show`)
       }
     }
+
+    const off = await picture()
+    await press("3", "Digit3")
+    if (await lookAlike(await picture(), off)) faults.push("strict time doesn't show")
+    await press("3", "Digit3")
     return faults
   }
 
@@ -74,7 +79,7 @@ await withPage(keepStill, async (page) => {
     await evaluate("document.activeElement.blur()")
     const unfocused = await picture()
     await evaluate(`document.querySelector(".place").focus()`)
-    for (let stop = 0; stop < (await count(".place, :checked, button")); stop++) {
+    for (let stop = 0; stop < (await count(".place, [type=radio]:checked, [role=switch], button")); stop++) {
       if (stop > 0) await press("Tab", "Tab", 9)
       if (await lookAlike(await picture(), unfocused)) faults.push(`the focus doesn't show at stop ${stop}`)
     }

@@ -26,6 +26,7 @@ claim never uses Field.new except [game.play, game.state]
 claim never uses Scorebook.write except [game.play]
 claim never uses Scorebook.press except [game.play]
 claim never uses Scorebook.wait except [game.play]
+claim never uses Scorebook.set_strict except [game.play]
 
 // Nothing else can save over the player's book.
 claim never uses Storage.set except [keeping.take_change]

@@ -236,13 +236,13 @@ test "on a phone, the green has most of the screen, and each tag can be read and
   tab.click("Evensong")
   cloth = tab.bounding_box(css(".cloth"))
   expect cloth.width * cloth.height > F64(width * height) / 2.0
-  for button in tab.bounding_boxes(css(".book button")) {
+  for button in tab.bounding_boxes(css(".book button, .strict")) {
     expect button.width >= 44.0
       and button.height >= 32.0
       and button.y + button.height <= F64(height)
   }
 
-  expect not tab.overflows_horizontally(css(".book button"))
+  expect not tab.overflows_horizontally(css(".book button, .strict"))
   tags = tab.bounding_boxes(css(".tag rect"))
   for at, note in tab.bounding_boxes(css(".note")) {
     tag = tags[at]
@@ -267,7 +267,7 @@ test "no message moves the green" {
 
   // The longest of the book's words come when it's full.
   full = forged(30_000, List.filled(128, (u16(0), u8(1))))
-  for (address, keys) in [("/", "1 a 1 2"), ("/?book={full}", "1"), ("/?book=x", "a")] {
+  for (address, keys) in [("/", "1 a 1 2"), ("/?book={full}", "1 3"), ("/?book=x", "a")] {
     tab.visit(address)
     tab.set_storage_full(true)
     for key in keys.words() {

@@ -3,12 +3,18 @@ import ./commentary
 import ./game
 import ./keeping
 import ./print/score { Bookmark, Score }
+import ./scorebook { turns_of }
 
 pub view Book() {
   live status = game.book.status
   live finished = game.book.phrase
   live unfinished = game.book.unfinished
   live is_taking = @status is :waiting | :recording
+
+  // A first take has no steps until it has a length.
+  live has_steps = game.book.is_strict and not @finished.balls.is_empty()
+  live dry_marks = turns_of(@finished.balls, @finished.length_ms, @has_steps)
+  live wet_marks = turns_of(@unfinished, @finished.length_ms, @has_steps)
 
   <section class="book" aria-label="Scorebook">
     <div class="buttons">
@@ -31,7 +37,7 @@ pub view Book() {
       </button>
       <button on.click={keeping.copy_link()}>"Copy link"</button>
     </div>
-    <div>
+    <div class="paper">
       <p class="entry">
         <strong aria-live="polite" aria-atomic="true">
           {commentary.book_says(@status, game.book.is_full())}
@@ -39,13 +45,31 @@ pub view Book() {
         <span>{commentary.book_holds(game.book)}</span>
       </p>
       <div class="score" class.taking={@is_taking} aria-hidden="true">
-        <Score finished={@finished.balls} unfinished={@unfinished} length_ms={@finished.length_ms}/>
+        <Score finished={@dry_marks} unfinished={@wet_marks} length_ms={@finished.length_ms}/>
         if @status != :empty {
           <Bookmark position_ms={game.book.position_ms} length_ms={@finished.length_ms}/>
         }
       </div>
+      <StrictSwitch is_on={game.choices.is_strict}/>
     </div>
   </section>
+}
+
+view StrictSwitch(is_on: Bool) {
+  <label class="strict">
+    <span class="name">"Strict time"</span>
+    <input
+      type="checkbox"
+      role="switch"
+      aria-keyshortcuts="3"
+      checked={is_on}
+      on.change={game.set_strict(checked)}
+    />
+    <span class="state" aria-hidden="true">
+      if is_on { "On" } else { "Off" }
+    </span>
+    <span class="shortcut" aria-hidden="true">"3"</span>
+  </label>
 }
 
 // It marks a beat, so like a place it acts as it goes down. The click that follows mustn't undo

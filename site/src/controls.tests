@@ -97,7 +97,7 @@ test "every tip that a mouse can find is shown to the keyboard too" {
   tab = open_tab("/")
   expect not tab.is_visible("Clear the field and start again (Esc)")
   var tips = List<Text>()
-  for _ in 0..tab.count(css(".place, :checked, button")) {
+  for _ in 0..tab.count(css(".place, [type=radio]:checked, [role=switch], button")) {
     tab.press("tab")
     tip = tab.attribute(css(":focus"), "title") else continue
     if tab.is_visible(tip) { tips.push(tip) }

@@ -78,6 +78,13 @@ pub fn set_habit(habit: Habit) {
   play_now(:choose(Choices { ..@choices, habit }))
 }
 
+pub fn set_strict(is_strict: Bool) {
+  claim play_now.calls.size == 1
+  claim last Session.apply(changed, _) returned _ and changed.choices.is_strict == is_strict
+
+  play_now(:choose(Choices { ..@choices, is_strict }))
+}
+
 // The book keeps time to the millisecond, so it catches up first.
 fn play_now(move: Move) {
   proved require move is not :wait(_)

@@ -10,7 +10,7 @@ const shared = "/?book={five_balls}"
 const one_ball = forged(1_000, [(0, 15)], start: [1, 2, 2, 2])
 
 // A browser whose own book has one ball.
-fn visitor(address: Str) -> BrowserTab {
+pub fn visitor(address: Str) -> BrowserTab {
   tab = open_blank_tab(browser: "visitor")
   tab.store(:local, storage_key, one_ball)
   tab.visit(address)
@@ -19,7 +19,7 @@ fn visitor(address: Str) -> BrowserTab {
 
 fn chosen(tab: BrowserTab) -> Text { tab.texts(css("label:has(:checked)")).join(", ") }
 
-fn address_of(url: Str) -> Text { "/?" + (url.cut('?').1 else panic("no query")) }
+pub fn address_of(url: Str) -> Text { "/?" + (url.cut('?').1 else panic("no query")) }
 
 fn record_one(tab: BrowserTab, key: Str) {
   for step in ["1", key, "2"] { tab.press(step) }

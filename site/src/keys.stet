@@ -1,5 +1,5 @@
-// The eleven keys of the home row, and the book's two. They go by position, so any keyboard layout
-// has them in a line.
+// The eleven keys of the home row, and the book's three. They go by position, so any keyboard
+// layout has them in a line.
 import ./field { Position }
 import ./game
 import ./scorebook { Button }
@@ -23,6 +23,11 @@ pub fn press(event: KeyEvent) {
   if button_for(event.code) is some(button) {
     event.prevent_default()
     if not event.repeat { game.press(button) }
+  }
+
+  if event.code == "Digit3" {
+    event.prevent_default()
+    if not event.repeat { game.set_strict(not game.choices.is_strict) }
   }
 
   at = Position(codes.find(event.code) else return)
