@@ -59,6 +59,9 @@
 @container (width < 560px) or (height < 295px) { .green-wide .tag { scale: 1.8 } }
 @container (width < 280px) or (height < 450px) { .green-tall .tag { scale: 1.8 } }
 
+/* Only a small phone has this green, which leaves room for tags of this size. */
+.green-squat .tag { scale: 1.6 }
+
 @media (hover: hover) {
   .place:hover .surround { fill: var(--woad) }
 }
@@ -102,6 +105,7 @@
 /* The dog. */
 .dog { animation: dash 1.1s linear both }
 .dog-wide { --run: 1200px }
+.dog-squat { --run: 900px }
 .dog-tall { --run: 700px }
 
 @keyframes dash {

@@ -256,6 +256,26 @@ test "on a phone, the green has most of the screen, and each tag can be read and
   expect knocks() == [9]
 }
 
+// The tall green printed the names at these heights.
+test "on a short phone, the green fills the cloth, and no tag covers a waiting sheep" {
+  set_time_limit(3m)
+  (width, height, name_height) = each((375, 553, 14.0), (360, 560, 15.0), (375, 624, 18.0))
+  tab = open_tab("/")
+  tab.set_frame_rate(4)
+  tab.resize(width, height)
+  wait(50ms)
+  cloth = tab.bounding_box(css(".cloth"))
+  (tags, flock) = (tab.bounding_boxes(css(".tag rect")), tab.bounding_boxes(css(".sheep")))
+  expect flock.size == 11 and flock.any(sheep => sheep.x < 0.05 * cloth.width)
+  for sheep in flock {
+    expect cloth.x <= sheep.x and sheep.x + sheep.width <= cloth.x + cloth.width
+    expect cloth.y <= sheep.y and sheep.y + sheep.height <= cloth.y + cloth.height
+    expect not tags.any(tag => tag.overlaps(sheep))
+  }
+
+  for note in tab.bounding_boxes(css(".note")) { expect note.height >= name_height }
+}
+
 test "no message moves the green" {
   set_time_limit(5m)
   (width, height) = each((320, 640), (568, 320), (650, 800), (720, 800), (900, 600))
