@@ -9,6 +9,7 @@ import { harshness, report } from "./support/judge.mjs"
 import { eavesdrop, keys } from "./support/player.mjs"
 
 const playOrStop = { key: "2", code: "Digit2" }
+const strictTime = { key: "3", code: "Digit3" }
 const onTimeMs = 30
 const holdUpMs = 250
 
@@ -18,19 +19,27 @@ const run = { lengthMs: 1000, balls: Array.from({ length: 10 }, (_, i) => [100 *
 const sparse = { lengthMs: 4400, balls: [[0, 0]] }
 const densest = { lengthMs: 1000, balls: Array.from({ length: 128 }, (_, i) => [Math.floor(7.8 * i), (4 * i) % 11]) }
 
+// These are heard at other times than they were written for.
+const ragged = { lengthMs: 2000, balls: [[0, 0], [440, 2], [940, 4], [1060, 6], [1950, 8]], isStrict: true, heard: [[0, 0], [0, 8], [500, 2], [1000, 4], [1000, 6]] }
+const densestInSteps = { ...densest, isStrict: true, heard: densest.balls.map(([ms, at]) => [(125 * Math.round(ms / 125)) % 1000, at]) }
+
+// Each ball is 30 ms to one side of its step, and is listened for halfway between the two.
+const offSteps = (ms) => [1, 2, 3, 4, 5, 6, 7].map((step) => [125 * step + (step % 2 ? ms : -ms), (3 * step) % 11])
+const wavering = { lengthMs: 1000, balls: offSteps(30), heard: offSteps(15) }
+
 // In Noon, with the least patience. keepsake.stet has the format.
-function codeOf({ lengthMs, balls }) {
+function codeOf({ lengthMs, balls, isStrict }) {
   const pair = (number) => [number >> 8, number & 255]
-  const bytes = Buffer.from([1, 0, 0, 0, ...pair(lengthMs), ...balls.flatMap(([ms, at], i) => [...pair(ms), 2 * at + (i === 0)])])
+  const bytes = Buffer.from([1, 0, 0, isStrict ? 128 : 0, ...pair(lengthMs), ...balls.flatMap(([ms, at], i) => [...pair(ms), 2 * at + (i === 0)])])
   const check = crc32(bytes)
   return Buffer.from([...bytes, ...pair(check >>> 16), ...pair(check & 65535)]).toString("base64url")
 }
 
 // When each ball is due, for a book that starts at `top` and stands still for each of `stills`.
-function schedule({ lengthMs, balls }, top, end, stills) {
+function schedule({ lengthMs, balls, heard = balls }, top, end, stills) {
   const rounds = Array.from({ length: Math.ceil((end - top) / lengthMs) + 1 }, (_, round) => top + round * lengthMs)
   const delayed = (time) => stills.reduce((due, [from, to]) => (due > from ? due + to - from : due), time)
-  const due = rounds.flatMap((start) => balls.map(([ms, at]) => ({ move: at, time: delayed(start + ms) })))
+  const due = rounds.flatMap((start) => heard.map(([ms, at]) => ({ move: at, time: delayed(start + ms) })))
   return due.filter(({ time }) => time <= end + onTimeMs)
 }
 
@@ -129,6 +138,14 @@ await withPage(eavesdrop, async (page) => {
 
   await check("on a busy page", run, {}, async () => {
     for (let i = 0; i < 12; i++) await inFrame(120)
+  })
+
+  await check("in strict time", ragged, {}, () => sleep(2700))
+  await check("128 balls a second, in strict time", densestInSteps, {}, () => sleep(2180))
+
+  // Some switch falls just before each ball, when the sound has it but the page hasn't.
+  await check("switched over and over", wavering, { limitMs: onTimeMs + 15 }, async () => {
+    for (const end = Date.now() + 3000; Date.now() < end; ) await Promise.all([press(strictTime), sleep(23)])
   })
 
   // Each key is on a place that has a knock booked, and falls between two of the book's balls.
