@@ -34,16 +34,21 @@ pub type Scorebook {
       and (not @phrase.balls.is_empty() or ball.ms <= @position_ms)
   }
   claim @round.map(turn => turn.ball) == if @is_going() { @balls() } else { [] }
+  claim every turn in @round {
+    turn.ms < @phrase.length_ms and turn.ball.ms < @phrase.length_ms
+  }
   // However the switch is used, a ball is only ever bowled where it was thrown or at its step.
   claim every turn in @round {
     turn.ms == turn.ball.ms
       or (not @phrase.balls.is_empty() and turn.ms == time_of(turn.ball, @phrase.length_ms, true))
   }
   claim every method except [set_strict] { @is_strict == old @is_strict }
+  // Until the switch is touched, every ball is bowled just where it was thrown.
+  claim every method except [set_strict] { not old @is_as_thrown() or @is_as_thrown() }
 
 pub fn Scorebook.new(take phrase: Phrase, is_strict: Bool = false) -> Scorebook {
   claim result.phrase == phrase and result.status is :empty | :stopped
-  claim result.is_strict == is_strict
+  claim result.is_strict == is_strict and result.is_as_thrown() == not is_strict
 
   Scorebook { phrase, status: if phrase.balls.is_empty() { :empty } else { :stopped }, is_strict }
 }
@@ -54,41 +59,71 @@ pub fn Scorebook.is_going(self) -> Bool { @status is :recording | :playing }
 
 spec fn Scorebook.is_first_take(self) -> Bool { @is_going() and @phrase.balls.is_empty() }
 
+spec fn Scorebook.is_as_thrown(self) -> Bool {
+  not @is_strict and (every turn in @round { turn.ms == turn.ball.ms })
+}
+
 pub fn Scorebook.is_full(self) -> Bool { @phrase.balls.size + @unfinished.size == most_balls }
 
 // The turns of a round that begins with the book as it is now.
 pub fn Scorebook.next_round(self) -> List<Turn> {
+  claim result.map(turn => turn.ball) == @balls()
+  claim every turn in result { turn.ms == time_of(turn.ball, @phrase.length_ms, @is_strict) }
+
   turns_of(@balls(), @phrase.length_ms, @is_strict)
 }
 
 pub fn turns_of(balls: [Ball], length_ms: Length, is_strict: Bool) -> List<Turn> {
+  require balls.all(ball => ball.ms < length_ms)
+
   balls.map(ball => Turn { ms: time_of(ball, length_ms, is_strict), ball })
 }
 
-// The balls that this round has yet to bowl.
-pub spec fn Scorebook.to_come(self) -> [Ball] {
-  @round.filter(turn => turn.ms > @position_ms).map(turn => turn.ball)
+pub spec fn Scorebook.turns_over(self) -> [Turn] { @round.filter(turn => turn.ms <= @position_ms) }
+
+pub fn Scorebook.set_strict(edit self, is_strict: Bool) {
+  claim self == Scorebook { ..old self, is_strict, round: @round }
+  claim @turns_over() == old @turns_over()
+  claim @round == if is_strict == old @is_strict { old @round } else { (old self).switched_round() }
+
+  if is_strict == @is_strict { return }
+  @round = @switched_round()
+  @is_strict = is_strict
 }
 
 // A turn that's over stays over. One that would be moved into the past stays where it is, and so do
-// any that are due with it, so that none overtakes another.
-pub fn Scorebook.set_strict(edit self, is_strict: Bool) {
-  claim self == Scorebook { ..old self, is_strict, round: @round }
-  claim @to_come() == old @to_come()
-  claim if is_strict == old @is_strict { self == old self }
-
-  if is_strict == @is_strict { return }
-  @is_strict = is_strict
-  (now_ms, length_ms) = (@position_ms, @phrase.length_ms)
-  missed = @round.filter(turn => time_of(turn.ball, length_ms, is_strict) <= now_ms)
-  @round = @round.map(turn => {
-    stays = turn.ms <= now_ms or missed.any(other => other.ms == turn.ms)
-    if stays {
-      turn
-    } else {
-      Turn { ..turn, ms: time_of(turn.ball, length_ms, is_strict) }
+// any that are due with it, so that none overtakes another. The rest take their new times.
+fn Scorebook.switched_round(self) -> List<Turn> {
+  claim result.size == @round.size
+  claim every i, turn in @round {
+    is_held = any other in @round {
+      other.ms == turn.ms and @switched_time(other.ball) <= @position_ms
     }
-  })
+
+    result[i].ball == turn.ball
+      and result[i].ms
+        == if turn.ms <= @position_ms or is_held { turn.ms } else { @switched_time(turn.ball) }
+  }
+
+  claim result.filter(turn => turn.ms <= @position_ms) == @turns_over()
+
+  var round = List<Turn>()
+  for done, turn in @round {
+    invariant round.filter(it => it.ms <= @position_ms)
+      == @round[..done].filter(it => it.ms <= @position_ms)
+
+    stays = turn.ms <= @position_ms
+      or @round.any(other => other.ms == turn.ms and @switched_time(other.ball) <= @position_ms)
+    round.push(if stays { turn } else { Turn { ..turn, ms: @switched_time(turn.ball) } })
+  }
+
+  round
+}
+
+fn Scorebook.switched_time(self, ball: Ball) -> Beat {
+  proved require ball.ms < @phrase.length_ms
+
+  time_of(ball, @phrase.length_ms, not @is_strict)
 }
 
 pub fn Scorebook.write(edit self, at: Position) {
@@ -109,8 +144,8 @@ pub fn Scorebook.write(edit self, at: Position) {
   @status = :recording
 }
 
-// Gives the balls that are bowled at once.
-pub fn Scorebook.press(edit self, button: Button) -> List<Ball> {
+// Gives the turns that are bowled at once.
+pub fn Scorebook.press(edit self, button: Button) -> List<Turn> {
   claim @status == match (button, old @status) {
     (:record, :empty) => Status.waiting
     (_, :empty | :waiting) => :empty
@@ -138,7 +173,7 @@ pub fn Scorebook.press(edit self, button: Button) -> List<Ball> {
 
   // It either starts from the top, or keeps its place and bowls nothing.
   claim if @is_going() and (not old @is_going() or old @position_ms == @phrase.length_ms) {
-    @position_ms == 0 and @round == @next_round() and result == @balls_at(0)
+    @position_ms == 0 and @round == @next_round() and result == @turns_at(0)
   } else {
     result == []
       and (not @is_going() or @position_ms == old @position_ms)
@@ -151,7 +186,7 @@ pub fn Scorebook.press(edit self, button: Button) -> List<Ball> {
     (:record | :play_or_stop, :stopped) => {
       @round = @next_round()
       @status = if button == :record { :recording } else { :playing }
-      return @balls_at(0)
+      return @turns_at(0)
     }
     (:record, :playing) => @status = :recording
     (:record, :recording) => return @finish_take()
@@ -170,7 +205,7 @@ pub fn Scorebook.press(edit self, button: Button) -> List<Ball> {
 pub fn Scorebook.abandon(edit self) { self = Scorebook(@phrase, is_strict: @is_strict) }
 
 // A first take fixes the round's length. Unless that's padded, the round is then back at its top.
-fn Scorebook.finish_take(edit self) -> List<Ball> {
+fn Scorebook.finish_take(edit self) -> List<Turn> {
   proved require @status == :recording
 
   // A ball that's thrown in the last millisecond still has to fall inside the round.
@@ -190,16 +225,16 @@ fn Scorebook.finish_take(edit self) -> List<Ball> {
   @unfinished = []
   @status = :playing
   if @position_ms < length_ms { return [] }
+  @position_ms = 0
   @go_round()
 }
 
-fn Scorebook.go_round(edit self) -> List<Ball> {
-  proved require @is_going() and not @phrase.balls.is_empty()
+fn Scorebook.go_round(edit self) -> List<Turn> {
+  proved require @is_going() and not @phrase.balls.is_empty() and @position_ms == 0
 
   @rounds_ended += 1
-  @position_ms = 0
   @round = @next_round()
-  @balls_at(0)
+  @turns_at(0)
 }
 
 fn Scorebook.rub_out(edit self) {
@@ -215,9 +250,7 @@ fn Scorebook.rub_out(edit self) {
   @status = :playing
 }
 
-pub fn Scorebook.balls_at(self, ms: Beat) -> List<Ball> {
-  @round.filter(turn => turn.ms == ms).map(turn => turn.ball)
-}
+pub fn Scorebook.turns_at(self, ms: Beat) -> List<Turn> { @round.filter(turn => turn.ms == ms) }
 
 // The balls that this round and the next will bowl, in order, unless something is pressed.
 pub fn Scorebook.coming(self) -> List<Due> {
@@ -262,13 +295,13 @@ pub fn Scorebook.next_step(self, elapsed: Elapsed) -> Elapsed {
   u32(step)
 }
 
-// Gives the balls whose turn has come.
-pub fn Scorebook.wait(edit self, elapsed: Elapsed) -> List<Ball> {
+// Gives the turns that have come.
+pub fn Scorebook.wait(edit self, elapsed: Elapsed) -> List<Turn> {
   proved require @can_wait(elapsed)
   claim @balls() == old @balls() and @phrase.length_ms == old @phrase.length_ms
   claim if old @is_going() and elapsed > 0 {
     @is_going()
-      and result == @balls_at(@position_ms)
+      and result == @turns_at(@position_ms)
       and if old @position_ms + elapsed == @phrase.length_ms {
         @position_ms == 0 and @round == @next_round()
       } else {
@@ -288,7 +321,7 @@ pub fn Scorebook.wait(edit self, elapsed: Elapsed) -> List<Ball> {
   if not @is_going() or elapsed == 0 { return [] }
   if @position_ms + elapsed < @phrase.length_ms {
     @position_ms += elapsed
-    return @balls_at(@position_ms)
+    return @turns_at(@position_ms)
   }
 
   if @phrase.balls.is_empty() {
@@ -297,6 +330,7 @@ pub fn Scorebook.wait(edit self, elapsed: Elapsed) -> List<Ball> {
     @status = :playing
   }
 
+  @position_ms = 0
   @go_round()
 }
 
@@ -306,30 +340,55 @@ spec fn Scorebook.ms_until(self, turn: Turn) -> Int {
 }
 
 // However a round's time is split up, and wherever it's counted from, it bowls each ball in the
-// book once, at its own time, and nothing else. This is only here to be proved.
+// book once, at its turn, and nothing else. That's if the next round is like this one, as it always
+// is until the switch is touched. This is only here to be proved.
 pub fn round_is_exact(start: Scorebook, frames: fn(Int) -> u8) -> ProofOnly<Bool> {
-  proved require start.is_going() and start.round == start.next_round()
+  proved require start.is_going() and (start.is_as_thrown() or start.round == start.next_round())
   claim result
 
   length_ms = start.phrase.length_ms
-  var book = start, passed = 0, bowled = List<Ball>()
+  var book = start, passed = 0, bowled = List<Turn>()
   while passed < length_ms {
     invariant 0 <= passed <= length_ms and book.is_going()
     invariant book.balls() == start.balls() and book.phrase.length_ms == length_ms
     invariant book.round == start.round and book.is_strict == start.is_strict
     invariant book.position_ms - start.position_ms == passed
       or book.position_ms - start.position_ms == passed - length_ms
-    invariant is_permutation(
-      bowled,
-      start.round.filter(turn => start.ms_until(turn) <= passed).map(turn => turn.ball),
-    )
+    invariant is_permutation(bowled, start.round.filter(turn => start.ms_until(turn) <= passed))
 
     step = book.next_step(u32(min(1 + Int(frames(passed)), length_ms - passed)))
     passed += step
     due = book.wait(step)
-    prove due == start.round.filter(turn => start.ms_until(turn) == passed).map(turn => turn.ball)
+    prove due == start.round.filter(turn => start.ms_until(turn) == passed)
     bowled.extend(due)
   }
 
-  proof_only(is_permutation(bowled, start.balls()) and book.position_ms == start.position_ms)
+  proof_only(is_permutation(bowled, start.round) and book.position_ms == start.position_ms)
+}
+
+// From its top, a round bowls each ball in the book once, and nothing else, however often strict
+// time is switched along the way. This is only here to be proved.
+pub fn switched_round_is_exact(
+  start: Scorebook,
+  frames: fn(Int) -> u8,
+  switches: fn(Int) -> Bool,
+) -> ProofOnly<Bool> {
+  proved require start.is_going() and start.position_ms == 0
+  claim result
+
+  last_ms = start.phrase.length_ms - 1
+  var book = start, bowled = start.turns_at(0), moves = 0
+  while book.position_ms < last_ms {
+    invariant book.is_going() and book.phrase == start.phrase and book.balls() == start.balls()
+    invariant is_permutation(bowled, book.turns_over())
+
+    book.set_strict(switches(moves))
+    step = book.next_step(u32(min(Int(frames(moves)), last_ms - book.position_ms)))
+    bowled.extend(book.wait(step))
+    moves += 1
+  }
+
+  proof_only(
+    is_permutation(bowled, book.round) and book.round.map(turn => turn.ball) == start.balls()
+  )
 }

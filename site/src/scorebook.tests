@@ -4,14 +4,14 @@ fn listen(edit book: Scorebook, ms: Elapsed) -> List<(Int, Int)> {
   while left > 0 {
     step = book.next_step(left)
     left -= step
-    for ball in book.wait(step) { heard.push((Int(ms - left), ball.at)) }
+    for turn in book.wait(step) { heard.push((Int(ms - left), turn.ball.at)) }
   }
 
   heard
 }
 
 fn press(edit book: Scorebook, button: Button) -> List<Int> {
-  book.press(button).map(ball => Int(ball.at))
+  book.press(button).map(turn => Int(turn.ball.at))
 }
 
 // A first take, with one ball in it so far.

@@ -67,12 +67,14 @@ pub fn Session.apply(edit self, move: Move) -> Cue {
   claim match move {
     :throw_to(_) => @bowled == [] and @book.phrase == old @book.phrase
     :wait(elapsed) => {
-      due = @book.balls_at(@book.position_ms)
+      due = @book.turns_at(@book.position_ms)
+      is_at_top = elapsed > 0 and @book.is_going() and @book.position_ms == 0
       @book.balls() == old @book.balls()
+        and @book.round == (if is_at_top { @book.next_round() } else { old @book.round })
         and @book.is_going() == old @book.is_going()
         and (not @book.is_going()
           or @book.position_ms == (old @book.position_ms + elapsed) % @book.phrase.length_ms)
-        and @bowled == if elapsed > 0 { due.map(ball => ball.at) } else { [] }
+        and @bowled == if elapsed > 0 { due.map(turn => turn.ball.at) } else { [] }
     }
     :call_dog => @book.phrase == old @book.phrase and @book.status is :empty | :stopped
     :choose(_) => if @book.is_strict == old @book.is_strict {
@@ -82,7 +84,7 @@ pub fn Session.apply(edit self, move: Move) -> Cue {
         and @book.unfinished == old @book.unfinished
         and @book.status == old @book.status
         and @book.position_ms == old @book.position_ms
-        and @book.to_come() == (old @book).to_come()
+        and @book.turns_over() == (old @book).turns_over()
     }
     :press(_) => @book.balls().is_prefix_of(old @book.balls())
   }
@@ -93,9 +95,9 @@ pub fn Session.apply(edit self, move: Move) -> Cue {
 
   claim if move is :press(button) {
     Scorebook.press.calls.size == 1
-      and last Scorebook.press(_, pressed) returned balls
+      and last Scorebook.press(_, pressed) returned turns
       and pressed == button
-      and @bowled == balls.map(ball => ball.at)
+      and @bowled == turns.map(turn => turn.ball.at)
   }
 
   // Apart from the dog, only time and a knock change a place, and every knock is a catch.
@@ -120,7 +122,7 @@ pub fn Session.apply(edit self, move: Move) -> Cue {
     }
     :wait(elapsed) => {
       if @innings.wait(elapsed, @choices.patience, @choices.habit) is some(at) { knocks.push(at) }
-      @bowled = @book.wait(elapsed).map(ball => ball.at)
+      @bowled = @book.wait(elapsed).map(turn => turn.ball.at)
     }
     :call_dog => {
       @innings = Innings()
@@ -131,8 +133,18 @@ pub fn Session.apply(edit self, move: Move) -> Cue {
       @choices = choices
       @book.set_strict(choices.is_strict)
     }
-    :press(button) => @bowled = @book.press(button).map(ball => ball.at)
+    :press(button) => @bowled = @book.press(button).map(turn => turn.ball.at)
   }
+
+  prove move == :call_dog
+    or (every at, place in old @innings.field.places {
+      waited = match move {
+        :wait(elapsed) if old @innings.has_begun => place.after_wait(elapsed, @choices.patience)
+        else => place
+      }
+
+      @innings.field.places[at] == if knocks.has(at) { waited.after_catch() } else { waited }
+    })
 
   @innings.throw_to_each(@bowled)
   knocks.extend(@bowled)
