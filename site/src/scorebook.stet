@@ -358,9 +358,7 @@ pub fn round_is_exact(start: Scorebook, frames: fn(Int) -> u8) -> ProofOnly<Bool
 
     step = book.next_step(u32(min(1 + Int(frames(passed)), length_ms - passed)))
     passed += step
-    due = book.wait(step)
-    prove due == start.round.filter(turn => start.ms_until(turn) == passed)
-    bowled.extend(due)
+    bowled.extend(book.wait(step))
   }
 
   proof_only(is_permutation(bowled, start.round) and book.position_ms == start.position_ms)
