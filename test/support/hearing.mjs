@@ -6,6 +6,9 @@ export const pitches = [120, 135, 150, 180, 200, 240, 270, 300, 360, 400, 480].m
 
 const sum = (items, f) => items.reduce((total, item, i) => total + f(item, i), 0)
 
+// How much of a place's sound goes to each ear.
+const panOf = (at) => [Math.cos, Math.sin].map((share) => share(((0.15 + 0.07 * at) * Math.PI) / 2))
+
 export const heightOf = ([left, right], i) => Math.max(Math.abs(left[i]), Math.abs(right[i]))
 export const isAtCeiling = ({ left, right }, i) => heightOf([left, right], i) >= ceiling
 
@@ -20,8 +23,7 @@ function knockOf(at, rate) {
     const time = (i + 1) / rate
     return sum(modes, ([hertz, strength, decay]) => strength * Math.exp(-time / decay) * Math.sin(2 * Math.PI * hertz * time))
   })
-  const pan = ((0.15 + 0.07 * at) * Math.PI) / 2
-  return [Math.cos(pan), Math.sin(pan)].map((share) => wave.map((sample) => share * sample))
+  return panOf(at).map((share) => wave.map((sample) => share * sample))
 }
 
 // The fourth difference. It all but removes a hum, and leaves the corner where a knock starts.
@@ -85,11 +87,18 @@ export function findKnocks(tape, throws) {
   return { starts, strays, knocks }
 }
 
+// A mix of the two ears that has none of the `other` place, and as much of this one as their sum has.
+export function mixWithout(other, at) {
+  const [[left, right], [otherLeft, otherRight]] = [at, other].map(panOf)
+  const gain = (left + right) / (left * otherRight - right * otherLeft)
+  return [gain * otherRight, -gain * otherLeft]
+}
+
 // The amplitude of one note between two samples, apart from the knocks, through a Hann window.
-export function humOf(at, tape, knocks, from, to) {
+export function humOf(at, tape, knocks, from, to, mix = [1, 1]) {
   let [real, imaginary] = [0, 0]
   for (let i = from; i < to; i++) {
-    const hum = tape.left[i] + tape.right[i] - knocks[0][i] - knocks[1][i]
+    const hum = mix[0] * (tape.left[i] - knocks[0][i]) + mix[1] * (tape.right[i] - knocks[1][i])
     const windowed = hum * (1 - Math.cos((2 * Math.PI * (i - from)) / (to - from)))
     real += windowed * Math.cos((2 * Math.PI * pitches[at] * i) / tape.rate)
     imaginary += windowed * Math.sin((2 * Math.PI * pitches[at] * i) / tape.rate)

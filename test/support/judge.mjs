@@ -1,5 +1,5 @@
 // What has to be true of the sound, whatever was played.
-import { blockSize, ceiling, findKnocks, heightOf, humOf, isAtCeiling, lastHum, pitches, recoveryMs } from "./hearing.mjs"
+import { blockSize, ceiling, findKnocks, heightOf, humOf, isAtCeiling, lastHum, mixWithout, pitches, recoveryMs } from "./hearing.mjs"
 import { dog, row } from "./player.mjs"
 
 const audibleHum = 0.008
@@ -57,10 +57,13 @@ function* wrongHums(tape, moves, knocks) {
     if (touches.some((touch) => from - samples(recoveryMs) < touch && touch < to)) continue
 
     for (const { at, humsUntil, goneBy } of flock) {
-      const isHeard = humOf(at, tape, knocks, from, to) > audibleHum
-      const mayBeHeard = flock.some((sheep) => sheep.goneBy > from && hasHarmonicAt(pitches[sheep.at], pitches[at]))
-      if (isHeard && !mayBeHeard) yield `sheep ${at} hummed on without her place`
-      if (!isHeard && humsUntil >= to) yield `sheep ${at} was silent in her place`
+      const isHeard = (mix) => humOf(at, tape, knocks, from, to, mix) > audibleHum
+      const singers = flock.filter((sheep) => sheep.goneBy > from && hasHarmonicAt(pitches[sheep.at], pitches[at]))
+      if (singers.length === 0 && isHeard()) yield `sheep ${at} hummed on without her place`
+
+      // A lower sheep's overtone beats against her note, and can cancel it in the sum of the ears.
+      const isHeardPast = (other) => other.at !== at && isHeard(mixWithout(other.at, at))
+      if (humsUntil >= to && !isHeard() && !singers.some(isHeardPast)) yield `sheep ${at} was silent in her place`
     }
   }
 }
