@@ -45,3 +45,7 @@ README.md names most of these, and none is counted as a bug.
 5. **Should a link warn before it replaces a visitor's own book?** Keep a book, open a link that has
    one take, and press Rub out. The plain address now opens empty, and nothing brings the book back.
    The page never says that the phrase on show is a link's. This was accepted with the scorebook.
+6. **May one sheep's overtone cancel another's note for a moment?** Under a conducting umpire, the
+   low B's octave met the high B out of phase. For about a tenth of a second, that pitch fell to between
+   an eighth and a quarter of its strength in the sum of the ears, though both voices sang on. It's the
+   beating of pure intervals, and was seen in 1 run of 27.
