@@ -81,6 +81,9 @@ export const withPlayer = (use) =>
     async function record({ slowdown = 1, hasFlock = false }, perform) {
       if (hasFlock) await until(`document.querySelectorAll(".taken").length === 11`)
       await setPatience(8)
+
+      // The last tape left megabytes in the page's heap, and a key mustn't wait while they're collected.
+      await page("HeapProfiler.collectGarbage")
       await page("Emulation.setCPUThrottlingRate", { rate: slowdown })
       await sleep(600)
       await evaluate("takeTape().then(() => {})")
