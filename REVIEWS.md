@@ -49,3 +49,49 @@ README.md names most of these, and none is counted as a bug.
    low B's octave met the high B out of phase. For about a tenth of a second, that pitch fell to between
    an eighth and a quarter of its strength in the sum of the ears, though both voices sang on. It's the
    beating of pure intervals, and was seen in 1 run of 27.
+
+## 2027-01-08, a second look, of a311c0d
+
+The page hasn't changed since the review above, so its bug and its questions stand. I drove the built
+page in Chromium too, and tried what it didn't:
+
+- Where a finger lands, on the tags at eight sizes of screen and on the fielders at three.
+- 1,200 random throws and presses of Record, Play, Stop, Rub out, the switch and the dog. After each 60,
+  nothing knocked by itself, every key knocked once, and two rounds matched the saved book.
+- Nine minutes of a full book, with the umpire playing on and the window changing shape. The page's
+  memory didn't grow, and nor did its work.
+- Sound at 8, 22.05 and 192 kHz, and with buffers of 40 and 100 ms.
+- Two tabs, Back to a book that was left playing, storage that can't even be read, the focus after a
+  notice is closed, the accessibility tree, dark mode, large type and two Turkish keys.
+
+Touch was Chromium's emulation. Nothing was tried on a real phone or with a screen reader, or judged
+by ear.
+
+### Bug: a finger on one fielder's tag can play his neighbour's note
+
+- **Input.** On a 375 by 553 touch screen, press Record, throw once, and let the flock gather. Touch
+  K's tag at (67, 168), which is between its letter and its note, 4 pixels inside its lower edge.
+- **Right answer.** K knocks, and his sheep goes, as they do for a mouse at that very pixel. The tag
+  names his key and his note, and green.stet says that it's "part of the place to a finger". A test in
+  app.tests is named for "each tag can be read and touched".
+- **What it did.** H knocked, H's sheep went, and H was written in the book. K's sheep hummed on.
+- **How often.** It happened at all eight sizes, in the lower half of a tag that has a neighbour close
+  by. At 390 by 664, 28 of 330 touches spread evenly over the tags went wrong, with 7 of the 30 on J's,
+  such as (286, 268), which plays G. A few played nothing at all. At 667 by 331, a touch of radius 12
+  on the very middle of S's tag, at (309, 130), plays A. All 396 touches on the fielders' own bodies
+  were right.
+
+### For the owner to decide
+
+None is counted as a bug.
+
+1. **Should an older tab undo a newer one's work, with no warning?** Open two tabs. In the first, turn
+   Strict time on and record a phrase. In the second, which still says "Empty", choose Drizzle. The
+   first now reloads with Strict time off. Record in the second, and the first phrase is gone for good.
+   README.md says that the later change to the book is kept, but nothing of a choice that wasn't touched.
+2. **May one notice hide another, or the fielders?** The notice of a broken link stays until it's
+   closed. At 375 by 553, it covers "This browser wouldn't save your book" and the link to copy by
+   hand, so that warning can't be read. Three taps on Copy link stack three notices over five of the
+   fielders, for up to 3 s.
+3. **Should the book fit larger type?** With the browser's type at 24 pixels, the page of marks shrinks
+   to nothing at 900 by 700. At 375 by 553, "Rub out" runs into "Copy link".
