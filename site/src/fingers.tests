@@ -8,15 +8,17 @@ with test_tabs, Speaker = FakeSpeaker {}
 
 const strict_time = role(:switch, "Strict time")
 
-// The round is so long that neither ball knocks during a test.
-const two_takes = "/?book={forged(30_000, [(28_000, 1), (29_000, 3)])}"
+// The round is so long that no ball knocks during a test.
+const two_takes = forged(30_000, [(28_000, 1), (29_000, 3)])
+const full_book = forged(30_000, List.filled(128, (u16(29_000), u8(1))))
 
-fn phone(address: Str, width: Int = 375, height: Int = 553) -> BrowserTab {
-  tab = open_blank_tab()
+fn phone(address: Str = "/", book: Str = two_takes, browser: Str = "phone") -> BrowserTab {
+  tab = open_blank_tab(browser: browser)
   tab.add_touch_screen()
+  tab.store(:local, "scorebook", book)
   tab.visit(address)
   tab.set_frame_rate(4)
-  tab.resize(width, height)
+  tab.resize(375, 553)
   wait(50ms)
   tab
 }
@@ -36,7 +38,7 @@ fn tap(tab: BrowserTab, control: Str) {
 
 test "the controls work while a finger is held on a fielder" {
   set_time_limit(3m)
-  tab = phone(two_takes)
+  tab = phone()
   tap(tab, "Play")
   hold_f(tab)
   for control in [strict_time, "Drizzle", "20 s", "Plays on", "Rub out", "Stop"] {
@@ -58,7 +60,7 @@ test "the controls work while a finger is held on a fielder" {
 
 test "a tap on the switch counts once, however briefly it overlaps a note" {
   set_time_limit(3m)
-  tab = phone(two_takes)
+  tab = phone()
   tap(tab, "Play")
   land_on(tab, strict_time)
   hold_f(tab)
@@ -78,4 +80,82 @@ test "a tap on the switch counts once, however briefly it overlaps a note" {
   expect tab.is_checked(strict_time)
   wait(1s)
   expect tab.is_checked(strict_time) and keys_of(knocks()) == "ff"
+}
+
+// What the two fingers do, in order.
+type Motion = land | lift | hold_f | slide_f | lift_f
+
+const overlaps: List<List<Motion>> = [
+  [:land, :lift, :hold_f, :lift_f],
+  [:hold_f, :land, :lift, :lift_f],
+  [:hold_f, :land, :lift_f, :lift],
+  [:land, :hold_f, :lift, :lift_f],
+  [:land, :hold_f, :lift_f, :lift],
+  [:land, :hold_f, :slide_f, :lift, :lift_f],
+]
+
+const every_control: List<Text> = [
+  css(".toast button"), "Link to this book", "Close", "Play", "Record", "Rub out", strict_time,
+  "Drizzle", "Evensong", "Noon", "4 s", "20 s", "8 s", "Counts sheep", "Plays on", "Conducts",
+  "Call the dog", "Copy link",
+]
+
+// What the page shows after each control is worked. The broken link and the full storage bring up
+// both kinds of notice, which have controls too. The book is full, so that no note is written in
+// it.
+fn tour(browser: Str, work: fn(BrowserTab, Str)) -> List<Text> {
+  tab = phone(address: "/?book=x", book: full_book, browser: browser)
+  tab.set_storage_full(true)
+  tab.press("3")
+  expect tab.count(css("button, input")) == every_control.size
+
+  var shown = List<Text>()
+  for control in every_control {
+    work(tab, control)
+    words = tab.texts(css(".book, .slip, .toast, label:has(:checked)"))
+    shown.push("{words.join(" | ")}, with {tab.count(css(".dog"))} dogs")
+  }
+
+  tab.close()
+  shown
+}
+
+test "a tap on any control does what one click does, whatever a finger on the green is doing" {
+  set_time_limit(5m)
+  overlap = each(overlaps)
+  clicked = tour("mouse", (tab, control) => tab.click(control))
+  tapped = tour("fingers", (tab, control) => {
+    for motion in overlap {
+      match motion {
+        :land => land_on(tab, control)
+        :lift => tab.finger_up()
+        :hold_f => hold_f(tab)
+        :slide_f => tab.finger_move(css(".green"), -100.0, -100.0, finger: 2)
+        :lift_f => tab.finger_up(finger: 2)
+      }
+    }
+  })
+
+  for step, shown in tapped { expect shown == clicked[step] }
+}
+
+test "a drag from a control presses nothing, whether it scrolls or a finger on the green stops that" {
+  set_time_limit(3m)
+  has_note = each(false, true)
+  tab = phone()
+  tab.resize(375, 380)
+  for control in ["Play", "Rub out", "Copy link", strict_time, "Drizzle"] {
+    tab.reload()
+    tab.scroll_by(css("h1"), 0.0, -100.0)
+    top = tab.bounding_box(css("main")).y
+    if has_note { hold_f(tab) }
+    screen = tab.screen()
+
+    // A page that scrolls carries the control along under the finger.
+    tab.finger_down(control, 5.0, 5.0)
+    tab.finger_move(control, 5.0, -25.0)
+    tab.finger_up()
+    expect tab.screen() == screen and (tab.bounding_box(css("main")).y == top) == has_note
+    if has_note { tab.finger_up(finger: 2) }
+  }
 }
