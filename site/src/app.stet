@@ -2,6 +2,7 @@ import ./book { Book }
 import ./commentary
 import ./controls { Controls }
 import ./field { Field }
+import ./fingers
 import ./game
 import ./green { Green }
 import ./keeping
@@ -43,7 +44,12 @@ task fit_window {
 
 view Page() {
   // The first touch may only start the sound as it ends.
-  <main class="light" on.keydown={keys.press(event)} on.pointerup={Speaker.wake()}>
+  <main
+    class="light"
+    on.mount={fingers.listen()}
+    on.keydown={keys.press(event)}
+    on.pointerup={Speaker.wake()}
+  >
     <header class="selvedge">
       <h1>"Sheep Take the Field"</h1>
       <div class="commentary">

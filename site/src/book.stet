@@ -72,8 +72,8 @@ view StrictSwitch(is_on: Bool) {
   </label>
 }
 
-// It marks a beat, so like a place it acts as it goes down. The click that follows mustn't undo
-// that, but a keyboard or a screen reader may send just the click.
+// It marks a beat, so like a place it acts as it goes down. A mouse's click mustn't then undo that,
+// but a keyboard or a screen reader may send just the click. A finger's never gets here.
 view RecordButton(is_taking: Bool) {
   var is_down = false
 
@@ -82,8 +82,8 @@ view RecordButton(is_taking: Bool) {
     aria-pressed={is_taking}
     aria-keyshortcuts="1"
     on.pointerdown={
-      @is_down = event.button == 0
-      if @is_down { game.press(:record) }
+      @is_down = event.button == 0 and not event.touch
+      if event.button == 0 { game.press(:record) }
     }
     on.click={if not replace(edit @is_down, false) { game.press(:record) }}
     on.keydown={
