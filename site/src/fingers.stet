@@ -1,12 +1,14 @@
-// A browser makes no click for touches that overlap, and this page is played with two thumbs. So it
-// makes every finger's click itself.
+// A browser makes no click for touches that overlap, and moves a touch to whatever it likes best
+// near by. This page is crowded, and played with two thumbs, so it aims and clicks for itself.
 import browser
 
 // A finger that strays this many pixels is dragging.
 const drag_distance = 15.0
 
-// Record isn't among them, since it acts as it goes down.
-const controls = "button:not(.record), label, input"
+const touchable = ".place, .tag, button, label, input"
+
+// The rest act as the finger lands.
+const clickable = "button:not(.record), label, input"
 
 // A finger that came down on a control, and hasn't been dragged.
 type Tap { control: HTMLElement, x: F64, y: F64 }
@@ -25,8 +27,33 @@ pub fn listen() {
 fn land(event: browser.PointerEvent) {
   @is_finger_latest = event.pointer_type == "touch"
   if not @is_finger_latest { return }
-  control = event.target_element?.closest(controls)?.as<HTMLElement>() else return
-  @taps[event.pointer_id] = Tap { control, x: event.client_x, y: event.client_y }
+
+  // If nothing is under the finger's middle, the browser's guess stands.
+  (x, y) = (event.client_x, event.client_y)
+  if event.is_trusted
+      and document.element_from_point(x, y)?.closest(touchable) is some(aimed)
+      and not aimed.contains(event.target_element) {
+    event.stop_propagation()
+    land_again(aimed, event.pointer_id, x, y)
+    return
+  }
+
+  control = event.target_element?.closest(clickable)?.as<HTMLElement>() else return
+  @taps[event.pointer_id] = Tap { control, x, y }
+}
+
+action land_again(aimed: browser.Element, pointer_id: Int, x: F64, y: F64) {
+  overlap if running
+
+  landing = browser.PointerEvent(
+    "pointerdown",
+    pointer_type: "touch",
+    pointer_id: pointer_id,
+    client_x: x,
+    client_y: y,
+    bubbles: true,
+  )
+  _ = await aimed.dispatch_event(landing)
 }
 
 fn follow(event: browser.PointerEvent) {
