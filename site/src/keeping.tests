@@ -112,6 +112,34 @@ test "a choice in one tab doesn't undo a take in another" {
   expect book_holds(first) == "1 ball in 1.0 s" and chosen(first) == "Drizzle, 20 s, Conducts"
 }
 
+test "an older tab saves just its choice, and won't save over a phrase that it hasn't shown" {
+  (first, second) = (open_tab("/"), open_tab("/"))
+  first.click("20 s")
+  for key in ["3", "1", "a", "d", "g", "2"] { first.press(key) }
+  second.click("Drizzle")
+  expect not second.is_visible(role(:alert))
+  first.reload()
+  expect book_holds(first) == "3 balls in 1.0 s"
+  expect chosen(first) == "Strict time On 3, Drizzle, 20 s, Conducts"
+
+  for key in ["1", "l", "1"] { second.press(key) }
+  expect knocked_by(() => wait(2.1s)) == "ll"
+  expect second.has_text(role(:alert), "isn't saved, because another tab has changed")
+  copied = open_tab(address_of(second.value("Link to this book")), browser: "other")
+  expect book_holds(copied) == "1 ball in 1.0 s" and knocked_by(() => copied.press("2")) == "l"
+
+  second.click("Rub out")
+  for tab in [first, second] {
+    tab.reload()
+    expect knocked_by(() => tab.press("2")) == "adg"
+  }
+
+  for key in ["1", "k", "1"] { second.press(key) }
+  expect not second.is_visible(role(:alert))
+  second.reload()
+  expect book_holds(second) == "4 balls in 1.0 s"
+}
+
 test "if the browser won't save, the page says so, plays on and shows the link" {
   tab = visitor(each("/", shared))
   tab.set_storage_full(true)
