@@ -31,6 +31,8 @@ claim never uses Scorebook.set_strict except [game.play]
 
 // Nothing else can save over the player's book.
 claim never uses Storage.set except [keeping.take_change]
+claim never uses Storage.set except [keeping.store]
+claim never uses keeping.store except [keeping.save]
 
 var shape = Layout.wide
 

@@ -9,11 +9,14 @@ import ./session { Choices }
 const storage_key = "scorebook"
 const link_key = "book"
 
-// Whose phrase the page has. A link's becomes the visitor's own once they change it.
-type Standing = from_link | saved | unsaved
+// Whose phrase the page has. A link's becomes the visitor's own once they change it. One that's
+// `unsaved` is tried again at any change, but one that's `outrun` by another tab's only if it
+// changes.
+type Standing = from_link | saved | unsaved | outrun
 
 pub table Refusal | words: Str {
   to_save         | "This browser wouldn't save your book. Copy this link by hand to keep it."
+  to_overwrite    | "This phrase isn't saved, because another tab has changed your book. Copy this link by hand to keep it."
   to_copy         | "This browser wouldn't copy the link. Copy it by hand."
 }
 
@@ -21,6 +24,10 @@ pub var kept = linked() else saved() else Keepsake {}
 pub var refusal: Refusal? = none
 var standing: Standing = if linked() is none { :saved } else { :from_link }
 var site_address = window.origin + window.location.pathname
+
+// This tab's phrase and choices, as it opened them or last saved them. It's none until a link's
+// have replaced the visitor's own.
+var known: Keepsake? = if @standing == :saved { @kept } else { none }
 
 pub live link = "{@site_address}?{link_key}={@kept.code()}"
 
@@ -44,7 +51,11 @@ pub fn keep(phrase: Phrase, choices: Choices) {
 
   // A reload goes by the address, so any link that's there is dropped or brought up to date.
   if router.query(link_key) is none { return }
-  if @standing == :saved { router.replace("/") } else { router.replace("/?book={@kept.code()}") }
+  if @standing is :saved | :outrun {
+    router.replace("/")
+  } else {
+    router.replace("/?book={@kept.code()}")
+  }
 }
 
 fn take_change(changed: Keepsake) {
@@ -56,23 +67,53 @@ fn take_change(changed: Keepsake) {
 
   if changed.phrase != @kept.phrase { @standing = :unsaved }
   @kept = changed
-  match @standing {
-    :from_link => {}
-    :unsaved => save(changed)
-    // A mere choice mustn't undo what another tab has recorded since.
-    :saved =>
-      save(Keepsake { phrase: saved()?.phrase else changed.phrase, choices: changed.choices })
+  if @standing != :from_link { save(changed) }
+}
+
+// Writes just what this tab has changed into the saved book, which other tabs may have changed too.
+fn save(mine: Keepsake) {
+  // Links apart, a saved phrase is only replaced by a tab that opened it or saved it, and a choice
+  // only by a tab that changed it.
+  claim before store(written) {
+    last saved() returned found
+      and if (found, old @known) is (some(theirs), some(seen)) {
+        (written.phrase == theirs.phrase or theirs.phrase == seen.phrase)
+          and written.choices == theirs.choices.with_changes(seen.choices, mine.choices)
+      } else {
+        written == mine
+      }
+  }
+
+  // A changed phrase is written, or else the page says why not.
+  claim if old @standing == :unsaved and @refusal is none {
+    last store(written) returned true and written.phrase == mine.phrase
+  }
+
+  var merged = copy mine
+  if (saved(), @known) is (some(theirs), some(seen)) {
+    merged.choices = theirs.choices.with_changes(seen.choices, mine.choices)
+    if @standing != :unsaved or theirs.phrase != seen.phrase { merged.phrase = theirs.phrase }
+  }
+
+  if not store(merged) {
+    @refusal = :to_save
+  } else if merged.phrase == mine.phrase {
+    @known = mine
+    @standing = :saved
+    if @refusal != :to_copy { @refusal = none }
+  } else {
+    // The saved phrase is another tab's, so only the choices went in.
+    if edit @known is some(seen) { seen.choices = mine.choices }
+    if @standing == :unsaved {
+      @standing = :outrun
+      @refusal = :to_overwrite
+    } else if @refusal == :to_save {
+      @refusal = if @standing == :outrun { :to_overwrite } else { none }
+    }
   }
 }
 
-fn save(keepsake: Keepsake) {
-  if Storage.set(:local, storage_key, keepsake.code()) {
-    @standing = :saved
-    if @refusal == :to_save { @refusal = none }
-  } else {
-    @refusal = :to_save
-  }
-}
+fn store(keepsake: Keepsake) -> Bool { Storage.set(:local, storage_key, keepsake.code()) }
 
 pub action copy_link() {
   restart if running

@@ -112,6 +112,14 @@ test "a choice in one tab doesn't undo a take in another" {
   expect book_holds(first) == "1 ball in 1.0 s" and chosen(first) == "Drizzle, 20 s, Conducts"
 }
 
+test "a take in one tab doesn't undo a choice in another" {
+  (first, second) = (open_tab("/"), open_tab("/"))
+  first.click("Drizzle")
+  record_one(second, "a")
+  second.reload()
+  expect book_holds(second) == "1 ball in 1.0 s" and chosen(second) == "Drizzle, 8 s, Conducts"
+}
+
 test "an older tab saves just its choice, and won't save over a phrase that it hasn't shown" {
   (first, second) = (open_tab("/"), open_tab("/"))
   first.click("20 s")
@@ -138,6 +146,24 @@ test "an older tab saves just its choice, and won't save over a phrase that it h
   expect not second.is_visible(role(:alert))
   second.reload()
   expect book_holds(second) == "4 balls in 1.0 s"
+}
+
+test "a refused phrase stays refused through choices and a full storage, until a reload" {
+  (first, second) = (open_tab("/"), open_tab(each("/", "/?book=broken")))
+  record_one(first, "a")
+  for key in ["s", "d"] { record_one(second, key) }
+  second.set_storage_full(true)
+  second.click("Drizzle")
+  expect second.has_text(css(".slip"), "wouldn't save")
+  second.set_storage_full(false)
+  second.click("20 s")
+  expect second.has_text(css(".slip"), "another tab")
+
+  second.click("Close")
+  second.click("Plays on")
+  expect not second.is_visible(css(".slip"))
+  second.reload()
+  expect book_holds(second) == "1 ball in 1.0 s" and chosen(second) == "Drizzle, 20 s, Plays on"
 }
 
 test "if the browser won't save, the page says so, plays on and shows the link" {

@@ -14,6 +14,16 @@ pub data Choices {
   is_strict: Bool = false,
 }
 
+// These choices, with whichever have changed between `before` and `after`.
+pub fn Choices.with_changes(self, before: Choices, after: Choices) -> Choices {
+  Choices {
+    tuning: if after.tuning == before.tuning { @tuning } else { after.tuning },
+    patience: if after.patience == before.patience { @patience } else { after.patience },
+    habit: if after.habit == before.habit { @habit } else { after.habit },
+    is_strict: if after.is_strict == before.is_strict { @is_strict } else { after.is_strict },
+  }
+}
+
 pub type Move = throw_to(Position) | wait(Elapsed) | call_dog | choose(Choices) | press(Button)
 
 // Only `apply` changes it. Make any new change a move, so that the claims in app.stet cover it.
