@@ -127,6 +127,38 @@ test "a live throw knocks at once, and a written one repeats at its step" {
   expect played(tab, 1_900) == "{as_played} l1540"
 }
 
+test "a throw just ahead of the top is its own turn there, and Play bowls it at once" {
+  set_time_limit(3m)
+  tab = open_tab("/?book={forged(2_000, [(1_000, 1)])}")
+  tab.press("3")
+  heard = timed_knocks(6_500, () => {
+    player = Player(tab)
+    for (ms, key) in [(0, "2"), (500, "1"), (1_960, "l"), (3_900, "s")] { player.press_at(ms, key) }
+  })
+
+  expect heard == "a1000 l1960 a3000 s3900 l4000 a5000 s5875 l6000"
+  tab.click("Stop")
+  expect played(tab, 1_990) == "l0 a1000 s1875"
+  tab.press("3")
+  expect played(tab, 1_990) == "a1000 s1900 l1960"
+}
+
+test "a first take that ends just after a throw doesn't stutter" {
+  set_time_limit(3m)
+  (keys, rounds) = each(
+    ("3 1", "a0 l1960 a2000 a4000 l4000 a6000 l6000"),
+    ("1", "a0 l1960 a2000 l3960 a4000 l5960 a6000"),
+  )
+  tab = fresh_page()
+  for key in keys.words() { tab.press(key) }
+  heard = timed_knocks(6_500, () => {
+    player = Player(tab)
+    for (ms, key) in [(0, "a"), (1_960, "l"), (2_000, "1")] { player.press_at(ms, key) }
+  })
+
+  expect heard == rounds
+}
+
 test "a switch leaves a take as it is, and a first take's marks wait for its length" {
   set_time_limit(3m)
   tab = fresh_page()
