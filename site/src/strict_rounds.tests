@@ -113,3 +113,42 @@ test "however it's switched, each round bowls each ball once, in order and in ti
 
   trial.wait(2 * length_ms)
 }
+
+type Flourish = throw | switch | record
+
+// The steps come a few hundredths apart, from just before the top of a round or a first take's end.
+test "the book never echoes a throw: it waits a round for it, less half a step at most" (
+  is_first_take: Bool,
+  is_strict: Bool,
+  start_ms: u8,
+  steps: [(Flourish, u8); 8],
+) {
+  set_time_limit(120s)
+  var session = Session(choices: Choices { is_strict })
+  for move in [Move.press(:record), :throw_to(10)] { _ = session.apply(move) }
+  if not is_first_take {
+    for _ in 0..2 { _ = session.apply(:press(:record)) }
+  }
+
+  var moves = List.filled(850 + Int(start_ms), Move.wait(1)), will_be_strict = is_strict
+  for at, (step, gap_ms) in steps {
+    if step == :switch { will_be_strict = not will_be_strict }
+    moves.push(match step {
+      :throw => Move.throw_to(at)
+      :switch => :choose(Choices { is_strict: will_be_strict })
+      :record => :press(:record)
+    })
+
+    moves.extend(List.filled(gap_ms % 50, Move.wait(1)))
+  }
+
+  var now_ms = 0, thrown_ms = Map<Int, Int>()
+  for move in moves + [Move.press(:record)] + List.filled(1_500, Move.wait(1)) {
+    if move is :wait(_) { now_ms += 1 }
+    if move is :throw_to(at) { thrown_ms[at] = now_ms }
+    _ = session.apply(move)
+    for at in session.bowled {
+      if thrown_ms.get(at) is some(ms) { expect now_ms - ms >= session.book.phrase.length_ms - 100 }
+    }
+  }
+}
