@@ -9,8 +9,12 @@ pub type Button = record | play_or_stop | rub_out
 // A ball that's on its way. `number` names its turn in one round, even if a switch then moves it.
 pub data Due { number: Int, in_ms: Int, at: Position }
 
-// When a ball is bowled in one round. The ball itself stays as it was thrown.
-pub data Turn { ms: Beat, ball: Ball }
+// When a ball sounds in one round. The ball itself stays as it was thrown. The book bowls it,
+// unless the turn `is_thrown`, which means that the player's own throw has taken it.
+pub data Turn { ms: Beat, ball: Ball, is_thrown: Bool = false }
+
+// A throw takes its turn where it fell, or at the top.
+spec fn Turn.is_fair(self) -> Bool { not @is_thrown or @ms == @ball.ms or @ms == 0 }
 
 // `unfinished` is the take that's being recorded. While the book is going, `round` has a turn for
 // each ball. Every turn up to `position_ms`, and at it, is over, so a throw that's written there
@@ -36,6 +40,9 @@ pub type Scorebook {
   claim @round.map(turn => turn.ball) == if @is_going() { @balls() } else { [] }
   claim every turn in @round {
     turn.ms < @phrase.length_ms and turn.ball.ms < @phrase.length_ms
+  }
+  claim every turn in @round {
+    turn.is_fair() and (not turn.is_thrown or turn.ms <= @position_ms)
   }
   // However the switch is used, a ball is only ever bowled where it was thrown or at its step.
   claim every turn in @round {
@@ -65,12 +72,30 @@ spec fn Scorebook.is_as_thrown(self) -> Bool {
 
 pub fn Scorebook.is_full(self) -> Bool { @phrase.balls.size + @unfinished.size == most_balls }
 
-// The turns of a round that begins with the book as it is now.
 pub fn Scorebook.next_round(self) -> List<Turn> {
-  claim result.map(turn => turn.ball) == @balls()
-  claim every turn in result { turn.ms == time_of(turn.ball, @phrase.length_ms, @is_strict) }
+  round_after(@round, @phrase.length_ms, @is_strict)
+}
 
-  turns_of(@balls(), @phrase.length_ms, @is_strict)
+// A throw whose step is the top that's just ahead counts as its ball's turn there.
+fn round_after(round: [Turn], length_ms: Length, is_strict: Bool) -> List<Turn> {
+  proved require every turn in round { turn.ball.ms < length_ms and turn.is_fair() }
+  claim result.map(turn => turn.ball) == round.map(turn => turn.ball)
+  claim every turn in result { turn.ms == time_of(turn.ball, length_ms, is_strict) }
+
+  // The book never echoes a throw, and only leaves out a ball that has just been thrown.
+  claim every i, turn in round {
+    gap_ms = length_ms - turn.ms + result[i].ms
+    if result[i].is_thrown {
+      turn.is_thrown and is_strict and gap_ms <= 100
+    } else {
+      not turn.is_thrown or gap_ms >= length_ms - 100
+    }
+  }
+
+  round.map(turn => {
+    ms = time_of(turn.ball, length_ms, is_strict)
+    Turn { ms, ball: turn.ball, is_thrown: turn.is_thrown and 2 * turn.ms > length_ms and ms == 0 }
+  })
 }
 
 pub fn turns_of(balls: [Ball], length_ms: Length, is_strict: Bool) -> List<Turn> {
@@ -100,7 +125,7 @@ fn Scorebook.switched_round(self) -> List<Turn> {
       other.ms == turn.ms and @switched_time(other.ball) <= @position_ms
     }
 
-    result[i].ball == turn.ball
+    result[i] == Turn { ..turn, ms: result[i].ms }
       and result[i].ms
         == if turn.ms <= @position_ms or is_held { turn.ms } else { @switched_time(turn.ball) }
   }
@@ -131,7 +156,7 @@ pub fn Scorebook.write(edit self, at: Position) {
   claim if old @status is :waiting | :recording and (old @balls()).size < 128 {
     ball = Ball { ms: @position_ms, at, begins_take: (old @unfinished).is_empty() }
     @unfinished == old @unfinished + [ball]
-      and @round == old @round + [Turn { ms: @position_ms, ball }]
+      and @round == old @round + [Turn { ms: @position_ms, ball, is_thrown: true }]
       and @status == :recording
   } else {
     self == old self
@@ -140,7 +165,7 @@ pub fn Scorebook.write(edit self, at: Position) {
   if @status is not :waiting | :recording or @is_full() { return }
   thrown = Ball { ms: @position_ms, at, begins_take: @unfinished.is_empty() }
   @unfinished.push(thrown)
-  @round.push(Turn { ms: @position_ms, ball: thrown })
+  @round.push(Turn { ms: @position_ms, ball: thrown, is_thrown: true })
   @status = :recording
 }
 
@@ -173,7 +198,14 @@ pub fn Scorebook.press(edit self, button: Button) -> List<Turn> {
 
   // It either starts from the top, or keeps its place and bowls nothing.
   claim if @is_going() and (not old @is_going() or old @position_ms == @phrase.length_ms) {
-    @position_ms == 0 and @round == @next_round() and result == @turns_at(0)
+    @position_ms == 0
+      and result == @turns_at(0)
+      and @round
+        == if old @is_going() {
+          round_after(old @round, @phrase.length_ms, @is_strict)
+        } else {
+          turns_of(@balls(), @phrase.length_ms, @is_strict)
+        }
   } else {
     result == []
       and (not @is_going() or @position_ms == old @position_ms)
@@ -184,7 +216,7 @@ pub fn Scorebook.press(edit self, button: Button) -> List<Turn> {
     (:record, :empty) => @status = :waiting
     (_, :empty | :waiting) => @status = :empty
     (:record | :play_or_stop, :stopped) => {
-      @round = @next_round()
+      @round = turns_of(@balls(), @phrase.length_ms, @is_strict)
       @status = if button == :record { :recording } else { :playing }
       return @turns_at(0)
     }
@@ -225,15 +257,18 @@ fn Scorebook.finish_take(edit self) -> List<Turn> {
   @unfinished = []
   @status = :playing
   if @position_ms < length_ms { return [] }
-  @position_ms = 0
+
+  // The top is reached from the round's last millisecond.
+  @position_ms = length_ms - 1
   @go_round()
 }
 
 fn Scorebook.go_round(edit self) -> List<Turn> {
-  proved require @is_going() and not @phrase.balls.is_empty() and @position_ms == 0
+  proved require @is_going() and not @phrase.balls.is_empty()
 
-  @rounds_ended += 1
   @round = @next_round()
+  @position_ms = 0
+  @rounds_ended += 1
   @turns_at(0)
 }
 
@@ -250,7 +285,10 @@ fn Scorebook.rub_out(edit self) {
   @status = :playing
 }
 
-pub fn Scorebook.turns_at(self, ms: Beat) -> List<Turn> { @round.filter(turn => turn.ms == ms) }
+// The turns that the book bowls at this time.
+pub fn Scorebook.turns_at(self, ms: Beat) -> List<Turn> {
+  @round.filter(turn => turn.ms == ms and not turn.is_thrown)
+}
 
 // The balls that this round and the next will bowl, in order, unless something is pressed.
 pub fn Scorebook.coming(self) -> List<Due> {
@@ -267,11 +305,10 @@ pub fn Scorebook.coming(self) -> List<Due> {
 fn Scorebook.dues(self, turns: [Turn], rounds_ahead: u8) -> List<Due> {
   first = most_balls * (@rounds_ended + rounds_ahead)
   top_ms = @phrase.length_ms * rounds_ahead - @position_ms
-  List.filled_by(turns.size, i => Due {
-    number: first + i,
-    in_ms: top_ms + turns[i].ms,
-    at: turns[i].ball.at,
-  })
+  List
+    .filled_by(turns.size, i => i)
+    .filter(i => not turns[i].is_thrown)
+    .map(i => Due { number: first + i, in_ms: top_ms + turns[i].ms, at: turns[i].ball.at })
 }
 
 // Whether this much time can pass without going beyond a ball, or the end of the round.
@@ -303,7 +340,7 @@ pub fn Scorebook.wait(edit self, elapsed: Elapsed) -> List<Turn> {
     @is_going()
       and result == @turns_at(@position_ms)
       and if old @position_ms + elapsed == @phrase.length_ms {
-        @position_ms == 0 and @round == @next_round()
+        @position_ms == 0 and @round == (old self).next_round()
       } else {
         @position_ms == old @position_ms + elapsed and @round == old @round
       }
@@ -330,7 +367,6 @@ pub fn Scorebook.wait(edit self, elapsed: Elapsed) -> List<Turn> {
     @status = :playing
   }
 
-  @position_ms = 0
   @go_round()
 }
 
@@ -339,11 +375,25 @@ spec fn Scorebook.ms_until(self, turn: Turn) -> Int {
   turn.ms - @position_ms + (if turn.ms > @position_ms { 0 } else { @phrase.length_ms })
 }
 
+// Two rounds that have the same turns at a time, none of them thrown, bowl the same there.
+proof fn same_when_bowled(round: [Turn], other: [Turn], ms: Int) {
+  require round.size == other.size
+  require every i, turn in round {
+    turn.ms == other[i].ms and (turn.ms != ms or (turn == other[i] and not turn.is_thrown))
+  }
+
+  claim round.filter(turn => turn.ms == ms and not turn.is_thrown)
+    == other.filter(turn => turn.ms == ms)
+
+  if round.size > 0 { same_when_bowled(round[1..], other[1..], ms) }
+}
+
 // However a round's time is split up, and wherever it's counted from, it bowls each ball in the
 // book once, at its turn, and nothing else. That's if the next round is like this one, as it always
 // is until the switch is touched. This is only here to be proved.
 pub fn round_is_exact(start: Scorebook, frames: fn(Int) -> u8) -> ProofOnly<Bool> {
-  proved require start.is_going() and (start.is_as_thrown() or start.round == start.next_round())
+  spec turns = start.round.map(turn => Turn { ..turn, is_thrown: false })
+  proved require start.is_going() and (start.is_as_thrown() or start.next_round() == turns)
   claim result
 
   length_ms = start.phrase.length_ms
@@ -351,21 +401,25 @@ pub fn round_is_exact(start: Scorebook, frames: fn(Int) -> u8) -> ProofOnly<Bool
   while passed < length_ms {
     invariant 0 <= passed <= length_ms and book.is_going()
     invariant book.balls() == start.balls() and book.phrase.length_ms == length_ms
-    invariant book.round == start.round and book.is_strict == start.is_strict
-    invariant book.position_ms - start.position_ms == passed
-      or book.position_ms - start.position_ms == passed - length_ms
-    invariant is_permutation(bowled, start.round.filter(turn => start.ms_until(turn) <= passed))
+    invariant book.is_strict == start.is_strict
+    invariant (book.position_ms - start.position_ms == passed and book.round == start.round)
+      or (book.position_ms - start.position_ms == passed - length_ms and book.round == turns)
+    invariant is_permutation(bowled, turns.filter(turn => start.ms_until(turn) <= passed))
 
     step = book.next_step(u32(min(1 + Int(frames(passed)), length_ms - passed)))
     passed += step
-    bowled.extend(book.wait(step))
+    due = book.wait(step)
+    proof same_when_bowled(book.round, turns, book.position_ms)
+    prove due == turns.filter(turn => turn.ms == book.position_ms)
+    bowled.extend(due)
   }
 
-  proof_only(is_permutation(bowled, start.round) and book.position_ms == start.position_ms)
+  proof_only(is_permutation(bowled, turns) and book.position_ms == start.position_ms)
 }
 
-// From its top, a round bowls each ball in the book once, and nothing else, however often strict
-// time is switched along the way. This is only here to be proved.
+// From its top, a round sounds each ball in the book once, and nothing else, however often strict
+// time is switched along the way. That counts the player's own throws that took a turn at the top.
+// This is only here to be proved.
 pub fn switched_round_is_exact(
   start: Scorebook,
   frames: fn(Int) -> u8,
@@ -375,18 +429,19 @@ pub fn switched_round_is_exact(
   claim result
 
   last_ms = start.phrase.length_ms - 1
-  var book = start, bowled = start.turns_at(0), moves = 0
+  var book = start, moves = 0
+  var sounded = start.round.filter(turn => turn.is_thrown) + start.turns_at(0)
   while book.position_ms < last_ms {
     invariant book.is_going() and book.phrase == start.phrase and book.balls() == start.balls()
-    invariant is_permutation(bowled, book.turns_over())
+    invariant is_permutation(sounded, book.turns_over())
 
     book.set_strict(switches(moves))
     step = book.next_step(u32(min(Int(frames(moves)), last_ms - book.position_ms)))
-    bowled.extend(book.wait(step))
+    sounded.extend(book.wait(step))
     moves += 1
   }
 
   proof_only(
-    is_permutation(bowled, book.round) and book.round.map(turn => turn.ball) == start.balls()
+    is_permutation(sounded, book.round) and book.round.map(turn => turn.ball) == start.balls()
   )
 }

@@ -180,7 +180,37 @@ test "a throw repeats from the next round, even if its step in this one is yet t
   book.write(8)
   expect listen(edit book, 490) == []
   book.write(9)
-  expect listen(edit book, 1_600) == [(50, 0), (50, 9), (1_550, 8)]
+  expect listen(edit book, 2_050) == [(50, 0), (1_550, 8), (2_050, 0), (2_050, 9)]
+}
+
+test "a throw takes its turn at the top only if that's just ahead, and the switch is on there" {
+  (thrown_ms, was_strict, is_strict, first_ms) = each(
+    (1_938, true, true, 4_000),
+    (1_937, true, true, 3_875),
+    (20, true, true, 2_000),
+    (1_960, false, true, 4_000),
+    (1_960, true, false, 3_960),
+  )
+  var book = stopped([1_000], was_strict)
+  _ = book.press(:record)
+  _ = listen(edit book, u32(thrown_ms))
+  book.write(8)
+  book.set_strict(is_strict)
+  expect book.coming().count(ball => ball.at == 8) == Int(first_ms < 4_000)
+  expect listen(edit book, 4_000).first_where(((_, at)) => at == 8) == (first_ms - thrown_ms, 8)
+}
+
+test "so does one at the end of a first take, even if that's padded or ends itself" {
+  (thrown_ms, ended_ms, length_ms) =
+    each((950, 960, 1_000), (2_000, 2_000, 2_001), (29_960, 30_000, 30_000))
+  var book = begun()
+  book.set_strict(true)
+  _ = listen(edit book, u32(thrown_ms))
+  book.write(8)
+  var heard = listen(edit book, u32(ended_ms - thrown_ms)).map(ball => ball.1)
+  if book.status == :recording { heard += press(edit book, :record) }
+  heard += listen(edit book, u32(2 * length_ms - ended_ms)).map(ball => ball.1)
+  expect heard == [0, 0, 8] and book.phrase.balls[1].ms == thrown_ms
 }
 
 test "a first take finds its steps once it has a length, even if it's padded or ends itself" {

@@ -80,7 +80,7 @@ pub fn Session.apply(edit self, move: Move) -> Cue {
       due = @book.turns_at(@book.position_ms)
       is_at_top = elapsed > 0 and @book.is_going() and @book.position_ms == 0
       @book.balls() == old @book.balls()
-        and @book.round == (if is_at_top { @book.next_round() } else { old @book.round })
+        and @book.round == (if is_at_top { (old @book).next_round() } else { old @book.round })
         and @book.is_going() == old @book.is_going()
         and (not @book.is_going()
           or @book.position_ms == (old @book.position_ms + elapsed) % @book.phrase.length_ms)

@@ -5,7 +5,7 @@ import ./session { Choices, Move, Session }
 import ./steps { step_by_search }
 
 // Short waits put several switches and throws inside one step.
-type Step = switch | wait(ms: u8) | linger | throw | record | rub_out | restart
+type Step = switch | wait(ms: u8) | linger | near_top(ms: u8) | throw | record | rub_out | restart
 
 // Each ball goes to a place of its own, so that a knock says which ball it was.
 type Trial {
@@ -19,6 +19,8 @@ type Trial {
   // The balls that have sounded in this round, and the latest that the book bowled.
   sounded: Set<Int> = Set(),
   latest: (Int, Int)? = none,
+  // The balls that the player threw in this round.
+  thrown: List<Int> = [],
 }
 
 fn Trial.time_of(self, at: Int, is_strict: Bool) -> Int {
@@ -58,6 +60,7 @@ fn Trial.begin_round(edit self) {
   @switched_ms = none
   @sounded = Set()
   @latest = none
+  @thrown = []
 }
 
 fn Trial.wait(edit self, ms: Int) {
@@ -65,7 +68,12 @@ fn Trial.wait(edit self, ms: Int) {
     @position_ms += 1
     if @position_ms == @length_ms {
       for at in 0..@thrown_ms.size { expect @sounded.has(at) }
+
+      // A throw whose step is the top that's just ahead counts as that ball's turn there.
+      early =
+        @thrown.filter(at => @thrown_ms[at] > @length_ms / 2 and @time_of(at, @is_strict) == 0)
       @begin_round()
+      @sounded = Set.of(early)
     }
 
     @make(:wait(1))
@@ -92,7 +100,9 @@ test "however it's switched, each round bowls each ball once, in order and in ti
       }
       :wait(ms) => trial.wait(ms)
       :linger => trial.wait(13)
+      :near_top(ms) => trial.wait(max(0, length_ms - trial.position_ms - 1 - ms % 100))
       :throw => if is_recording and trial.thrown_ms.size < 11 {
+        trial.thrown.push(trial.thrown_ms.size)
         trial.sounded.add(trial.thrown_ms.size)
         trial.thrown_ms.push(trial.position_ms)
         trial.make(:throw_to(trial.thrown_ms.size - 1))
@@ -100,6 +110,7 @@ test "however it's switched, each round bowls each ball once, in order and in ti
       :record => trial.make(:press(:record))
       :rub_out => if is_recording {
         trial.thrown_ms.truncate(trial.session.book.phrase.balls.size)
+        trial.thrown.retain(at => at < trial.thrown_ms.size)
         trial.latest = none
         trial.make(:press(:rub_out))
       }
