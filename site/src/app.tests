@@ -276,6 +276,27 @@ test "on a short phone, the green fills the cloth, and no tag covers a waiting s
   for note in tab.bounding_boxes(css(".note")) { expect note.height >= name_height }
 }
 
+fn expect_fit_for_phone(tab: BrowserTab, width: Int, height: Int) {
+  tab.resize(width, height)
+  wait(50ms)
+  (tags, flock) = (tab.bounding_boxes(css(".tag rect")), tab.bounding_boxes(css(".sheep")))
+  covered = flock.count(sheep => tags.any(tag => tag.overlaps(sheep)))
+  expect (width, height, flock.size, covered) == (width, height, 11, 0)
+  for button in tab.bounding_boxes(css(".book button, .strict")) {
+    expect button.x + button.width <= F64(width) and button.y + button.height <= F64(height)
+  }
+
+  for note in tab.bounding_boxes(css(".note")) { expect note.height >= 13.0 }
+}
+
+test "on a taller phone, no tag covers a waiting sheep" {
+  set_time_limit(3m)
+  (width, height) = each((360, 640), (390, 664), (390, 780), (412, 785), (430, 930))
+  tab = open_tab("/")
+  tab.set_frame_rate(4)
+  expect_fit_for_phone(tab, width, height)
+}
+
 test "no message moves the green" {
   set_time_limit(5m)
   (width, height) = each((320, 640), (568, 320), (650, 800), (720, 800), (900, 600))
