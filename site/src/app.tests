@@ -282,6 +282,17 @@ fn expect_fit_for_phone(tab: BrowserTab, width: Int, height: Int) {
   (tags, flock) = (tab.bounding_boxes(css(".tag rect")), tab.bounding_boxes(css(".sheep")))
   covered = flock.count(sheep => tags.any(tag => tag.overlaps(sheep)))
   expect (width, height, flock.size, covered) == (width, height, 11, 0)
+
+  // The flock stands round the green, which has to reach across most of the cloth, both ways.
+  cloth = tab.bounding_box(css(".cloth"))
+  for sheep in flock {
+    expect cloth.x <= sheep.x and sheep.x + sheep.width <= cloth.x + cloth.width
+    expect cloth.y <= sheep.y and sheep.y + sheep.height <= cloth.y + cloth.height
+  }
+
+  expect flock.any(sheep => sheep.x - cloth.x < 0.125 * cloth.width)
+  expect flock.any(sheep => sheep.y - cloth.y < 0.125 * cloth.height)
+  for tag in tags { expect tags.count(other => other.overlaps(tag)) == 1 }
   for button in tab.bounding_boxes(css(".book button, .strict")) {
     expect button.x + button.width <= F64(width) and button.y + button.height <= F64(height)
   }
@@ -295,6 +306,23 @@ test "on a taller phone, no tag covers a waiting sheep" {
   tab = open_tab("/")
   tab.set_frame_rate(4)
   expect_fit_for_phone(tab, width, height)
+}
+
+// The heights are 29 pixels apart, and also lie on each side of every change of layout.
+test "on any upright phone, the green fills the cloth, and no tag covers a waiting sheep" {
+  set_time_limit(5m)
+  width = each(360, 395, 430)
+  tab = open_tab("/")
+  tab.set_frame_rate(4)
+  is_step = List.filled_by(
+    931,
+    height => Layout.for_window(width, height) != Layout.for_window(width, height + 1),
+  )
+  for height in 553..=930 {
+    if is_step[height] or is_step[height - 1] or height is 640 | 641 or (height - 553) % 29 == 0 {
+      expect_fit_for_phone(tab, width, height)
+    }
+  }
 }
 
 test "no message moves the green" {
