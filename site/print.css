@@ -59,8 +59,8 @@
 @container (width < 560px) or (height < 295px) { .green-wide .tag { scale: 1.8 } }
 @container (width < 280px) or (height < 450px) { .green-tall .tag { scale: 1.8 } }
 
-/* Only a small phone has this green, which leaves room for tags of this size. */
-.green-squat .tag { scale: 1.6 }
+/* Only a phone has these greens, which leave room for tags of this size. */
+.green-squat .tag, .green-round .tag { scale: 1.6 }
 
 @media (hover: hover) {
   .place:hover .surround { fill: var(--woad) }
@@ -106,6 +106,7 @@
 .dog { animation: dash 1.1s linear both }
 .dog-wide { --run: 1200px }
 .dog-squat { --run: 900px }
+.dog-round { --run: 830px }
 .dog-tall { --run: 700px }
 
 @keyframes dash {

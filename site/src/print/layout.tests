@@ -14,6 +14,7 @@ test "the notes rise from left to right, or from bottom to top" {
   for at in 1..11 {
     expect Layout.wide.place(at).x > Layout.wide.place(at - 1).x
     expect Layout.squat.place(at).y < Layout.squat.place(at - 1).y
+    expect Layout.round.place(at).y < Layout.round.place(at - 1).y
     expect Layout.tall.place(at).y < Layout.tall.place(at - 1).y
   }
 }
