@@ -74,7 +74,7 @@ action click(control: HTMLElement) {
 }
 
 // The browser still makes a click of its own for a lone finger. Ours and the keyboard's have no
-// `detail`. The link's field is let have both, since the browser moves its caret between the two.
+// `detail`. The link's field gets both, since the browser moves its caret between the two.
 fn drop_second_click(event: browser.PointerEvent) {
   is_pressing = event.target_element?.closest("button, label") is not none
   if not (@is_finger_latest and event.detail > 0 and is_pressing) { return }
