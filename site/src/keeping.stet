@@ -65,6 +65,11 @@ fn take_change(changed: Keepsake) {
     save never called and @standing == :from_link
   }
 
+  // A changed phrase is written, or else the page says why not.
+  claim if changed.phrase != old @kept.phrase and @refusal is none {
+    last store(written) returned true and written.phrase == changed.phrase
+  }
+
   if changed.phrase != @kept.phrase { @standing = :unsaved }
   @kept = changed
   if @standing != :from_link { save(changed) }
@@ -82,11 +87,6 @@ fn save(mine: Keepsake) {
       } else {
         written == mine
       }
-  }
-
-  // A changed phrase is written, or else the page says why not.
-  claim if old @standing == :unsaved and @refusal is none {
-    last store(written) returned true and written.phrase == mine.phrase
   }
 
   var merged = copy mine

@@ -100,6 +100,10 @@ fn round_after(round: [Turn], length_ms: Length, is_strict: Bool) -> List<Turn> 
 
 pub fn turns_of(balls: [Ball], length_ms: Length, is_strict: Bool) -> List<Turn> {
   require balls.all(ball => ball.ms < length_ms)
+  claim result.map(turn => turn.ball) == balls
+  claim every turn in result {
+    turn.ms == time_of(turn.ball, length_ms, is_strict) and not turn.is_thrown
+  }
 
   balls.map(ball => Turn { ms: time_of(ball, length_ms, is_strict), ball })
 }
