@@ -1,5 +1,8 @@
 # Reviews
 
+Both bugs below have since been fixed, and the owner has answered the questions. README.md has the rules
+and limits that came of them.
+
 ## 2027-01-08, of 272ab8b
 
 I drove the built page in Chromium, and logged each knock and drone as it reached the audio thread.
