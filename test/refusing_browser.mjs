@@ -3,6 +3,7 @@
 import assert from "node:assert/strict"
 import { setTimeout as sleep } from "node:timers/promises"
 import { withPage } from "./support/chromium.mjs"
+import { placesIn } from "./support/links.mjs"
 
 // These run in the page. Each is given with the words that it should bring up.
 const refusals = {
@@ -14,6 +15,16 @@ const refusals = {
   "no storage": ["wouldn't save", () => {
     Object.defineProperty(window, "localStorage", { get() { throw new DOMException("", "SecurityError") } })
   }],
+}
+
+// So does this. It's a clipboard that can be told to work again.
+function refuseUntilTold() {
+  window.isRefusing = true
+  document.execCommand = () => false
+  Clipboard.prototype.writeText = async (text) => {
+    if (isRefusing) throw new DOMException("", "NotAllowedError")
+    window.copied = text
+  }
 }
 
 await withPage(() => {}, async (page) => {
@@ -37,6 +48,25 @@ await withPage(() => {}, async (page) => {
 
   await until(`document.querySelector(".book") !== null`)
   const home = await evaluate("location.href")
+
+  // This comes first, since each of the other refusals lasts for as long as the browser.
+  await evaluate(`(${refuseUntilTold})()`)
+  await click("Copy link")
+  await until(`document.querySelector(".slip") !== null`)
+  assert.match(await textOf(".slip [role=alert]"), /wouldn't copy/)
+  for (const code of ["Digit1", "KeyA", "Digit1"]) await page("Input.dispatchKeyEvent", { type: "keyDown", code })
+  await until("localStorage.scorebook !== undefined")
+  const code = await evaluate("localStorage.scorebook")
+  assert.deepEqual(placesIn(code), [0])
+  await until(`document.querySelector("#link").value === "${home}?book=${code}"`)
+  assert.match(await textOf(".slip [role=alert]"), /wouldn't copy/)
+  await evaluate("window.isRefusing = false")
+  await click("Copy link")
+  await until(`document.querySelector(".slip") === null`)
+  assert.match(await textOf(".toast"), /Link copied\./)
+  assert.equal(await evaluate("window.copied"), `${home}?book=${code}`)
+  console.log("ok: the notice of a refused copy outlasts a save, follows the book, and goes once a copy works")
+
   for (const [name, [words, refuse]] of Object.entries(refusals)) {
     await evaluate("localStorage.clear()")
     await page("Page.addScriptToEvaluateOnNewDocument", { source: `(${refuse})()` })

@@ -4,6 +4,7 @@
 import { setTimeout as sleep } from "node:timers/promises"
 import { withPage } from "./support/chromium.mjs"
 import { report } from "./support/judge.mjs"
+import { placesIn } from "./support/links.mjs"
 import { keys, row } from "./support/player.mjs"
 
 // This runs in the page. A touch waits for a frame, and those are much quicker if nothing moves.
@@ -13,9 +14,6 @@ function keepStill() {
   document.adoptedStyleSheets = [sheet]
   window.requestAnimationFrame = () => 0
 }
-
-// keepsake.stet has the format.
-const placesIn = (code) => [...Buffer.from(code, "base64url").subarray(6, -4)].filter((_, i) => i % 3 === 2).map((mark) => mark >> 1)
 
 const middleOf = ({ x, y, width, height }) => ({ x: x + width / 2, y: y + height / 2 })
 

@@ -2,7 +2,7 @@ import sim { always }
 import test_tabs { BrowserTab, css, open_tab, role, wait }
 import ./keepsake { forged }
 import ./overhearing { FakeSpeaker, droning, knocks }
-import ./scoring { home_row }
+import ./scoring { book_says, home_row }
 
 with test_tabs, Speaker = FakeSpeaker {}
 
@@ -27,6 +27,17 @@ test "a key that's held knocks once, and the browser keeps its shortcuts" {
   tab.press("ctrl+a")
   tab.press("q")
   expect knocks() == [2]
+}
+
+test "the book's keys do nothing with Ctrl, Alt or Meta held" {
+  tab = open_tab("/?book={forged(2_000, [(0, 1)])}")
+  for modifier in ["ctrl", "alt", "meta"] {
+    for key in ["1", "2", "3"] {
+      tab.press("{modifier}+{key}")
+      expect book_says(tab) == "Stopped." and not tab.is_checked(role(:switch, "Strict time"))
+      expect knocks() == []
+    }
+  }
 }
 
 test "the flock waits in silence for the first ball" {

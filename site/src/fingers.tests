@@ -12,10 +12,10 @@ const strict_time = role(:switch, "Strict time")
 const two_takes = forged(30_000, [(28_000, 1), (29_000, 3)])
 const full_book = forged(30_000, List.filled(128, (u16(29_000), u8(1))))
 
-fn phone(address: Str = "/", book: Str = two_takes, browser: Str = "phone") -> BrowserTab {
+fn phone(address: Str = "/", book: Str? = two_takes, browser: Str = "phone") -> BrowserTab {
   tab = open_blank_tab(browser: browser)
   tab.add_touch_screen()
-  tab.store(:local, "scorebook", book)
+  if book is some(code) { tab.store(:local, "scorebook", code) }
   tab.visit(address)
   tab.set_frame_rate(4)
   tab.resize(375, 553)
@@ -24,9 +24,9 @@ fn phone(address: Str = "/", book: Str = two_takes, browser: Str = "phone") -> B
 }
 
 // Finger 1 works the controls, and finger 2 plays F.
-fn land_on(tab: BrowserTab, control: Str) {
+fn land_on(tab: BrowserTab, control: Str, finger: Int = 1) {
   box = tab.bounding_box(control)
-  tab.finger_down(control, box.width / 2.0, box.height / 2.0)
+  tab.finger_down(control, box.width / 2.0, box.height / 2.0, finger: finger)
 }
 
 fn hold_f(tab: BrowserTab) { tab.finger_down(css(".green"), -415.0, 215.0, finger: 2) }
@@ -80,6 +80,51 @@ test "a tap on the switch counts once, however briefly it overlaps a note" {
   expect tab.is_checked(strict_time)
   wait(1s)
   expect tab.is_checked(strict_time) and keys_of(knocks()) == "ff"
+}
+
+test "two fingers on two choices choose both" {
+  set_time_limit(3m)
+  first_lifted = each(1, 2)
+  tab = phone(book: none)
+  land_on(tab, "Drizzle")
+  land_on(tab, "20 s", finger: 2)
+  for finger in [first_lifted, 3 - first_lifted] { tab.finger_up(finger: finger) }
+  expect tab.is_checked("Drizzle") and tab.is_checked("20 s")
+}
+
+test "a finger, a mouse and the keyboard can take turns at the switch" {
+  set_time_limit(3m)
+  tab = phone(book: none)
+  tap(tab, strict_time)
+  expect tab.is_checked(strict_time)
+  tab.click(strict_time)
+  expect not tab.is_checked(strict_time)
+  tap(tab, strict_time)
+  expect tab.is_checked(strict_time)
+  tab.press_in(strict_time, "space")
+  expect not tab.is_checked(strict_time)
+}
+
+test "a take goes on when the phone is turned on its side" {
+  set_time_limit(3m)
+  tab = phone(book: none)
+  tab.resize(390, 664)
+  tap(tab, "Record")
+  tab.tap(css("#tag-0 .tag"))
+  tab.resize(667, 331)
+  wait(300ms)
+  expect book_says(tab) == "Recording." and book_holds(tab) == "1 ball"
+
+  tab.tap(css("#tag-7 .tag"))
+  tap(tab, "Stop")
+  expect book_says(tab) == "Stopped." and keys_of(knocks()) == "ak"
+  tap(tab, "Play")
+  wait(750ms)
+  expect keys_of(knocks()) == "akak" and book_holds(tab) == "2 balls in 1.0 s"
+
+  // They were one take, so they go together.
+  tap(tab, "Rub out")
+  expect book_says(tab) == "Empty. Record a phrase."
 }
 
 // What the two fingers do, in order.

@@ -25,6 +25,15 @@ fn record_one(tab: BrowserTab, key: Str) {
   for step in ["1", key, "2"] { tab.press(step) }
 }
 
+// The keys that a stopped book knocks, from Play until just short of a second later.
+fn first_second_of(tab: BrowserTab) -> Text {
+  knocked_by(() => {
+    tab.press("2")
+    wait(900ms)
+    tab.press("2")
+  })
+}
+
 fn expect_five_balls(tab: BrowserTab) {
   expect book_holds(tab) == "5 balls in 2.0 s" and book_says(tab) == "Stopped."
   expect chosen(tab) == "Drizzle, 4 s, Counts sheep"
@@ -197,4 +206,34 @@ test "a saved book that can't be read is reported" {
   tab.visit("/")
   expect tab.is_visible("Your saved book couldn't be read.")
   expect book_says(tab) == "Empty. Record a phrase."
+}
+
+test "a tab that has emptied the book won't save over a phrase that another has recorded since" {
+  (first, second) = (open_tab("/"), open_tab("/"))
+  record_one(first, "a")
+  first.click("Rub out")
+  record_one(second, "l")
+  expect not second.is_visible(role(:alert))
+
+  record_one(first, "a")
+  expect first.has_text(role(:alert), "isn't saved, because another tab has changed")
+  first.reload()
+  expect book_holds(first) == "1 ball in 1.0 s" and knocked_by(() => first.press("2")) == "l"
+}
+
+test "a link's changed phrase stays in the address until there's room to save it" {
+  tab = visitor("/?book={forged(2_000, [(0, 1), (500, 4)])}")
+  tab.set_storage_full(true)
+  record_one(tab, "s")
+  expect tab.has_text(role(:alert), "wouldn't save")
+  expect tab.stored(:local, storage_key) == one_ball
+  elsewhere = open_tab(tab.address(), browser: "other")
+  expect book_holds(elsewhere) == "3 balls in 2.0 s" and first_second_of(elsewhere) == "asd"
+
+  tab.set_storage_full(false)
+  tab.click("Drizzle")
+  expect not tab.is_visible(role(:alert)) and tab.address() == "/"
+  tab.reload()
+  expect book_holds(tab) == "3 balls in 2.0 s" and first_second_of(tab) == "asd"
+  expect tab.is_checked("Drizzle")
 }

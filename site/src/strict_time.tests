@@ -143,6 +143,18 @@ test "a throw just ahead of the top is its own turn there, and Play bowls it at 
   expect played(tab, 1_990) == "a1000 s1900 l1960"
 }
 
+test "a throw that took its turn at the top isn't bowled in that round, even after a switch" {
+  set_time_limit(3m)
+  tab = open_tab("/?book={forged(2_000, [(1_000, 1)])}")
+  tab.press("3")
+  heard = timed_knocks(6_500, () => {
+    player = Player(tab)
+    for (ms, key) in [(0, "1"), (1_960, "l"), (2_500, "3")] { player.press_at(ms, key) }
+  })
+
+  expect heard == "a1000 l1960 a3000 a5000 l5960"
+}
+
 test "a first take that ends just after a throw doesn't stutter" {
   set_time_limit(3m)
   (keys, rounds) = each(
