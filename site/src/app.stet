@@ -29,10 +29,11 @@ claim never uses Scorebook.press except [game.play]
 claim never uses Scorebook.wait except [game.play]
 claim never uses Scorebook.set_strict except [game.play]
 
-// Nothing else can save over the player's book.
-claim never uses Storage.set except [keeping.take_change]
-claim never uses Storage.set except [keeping.store]
+// There's one way to save over the player's book, so the claims along it cover every write:
+// take_change calls save, which calls store, which sets the storage.
+claim never uses keeping.save except [keeping.take_change]
 claim never uses keeping.store except [keeping.save]
+claim never uses Storage.set except [keeping.store]
 
 var shape = Layout.wide
 
