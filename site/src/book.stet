@@ -3,7 +3,7 @@ import ./commentary
 import ./game
 import ./keeping
 import ./print/score { Bookmark, Score }
-import ./scorebook { turns_of }
+import ./round { turns_of }
 
 pub view Book() {
   live status = game.book.status

@@ -1,6 +1,7 @@
 // The scorebook writes down the player's throws, and bowls them again in every round.
 import ./field { Elapsed, Position }
 import ./phrase { Ball, Beat, Length, Phrase, most_balls, shortest_round_ms }
+import ./round { Turn, round_after, switched_round, turns_of, turns_up_to }
 import ./steps { time_of }
 
 pub type Status = empty | waiting | recording | playing | stopped
@@ -8,13 +9,6 @@ pub type Button = record | play_or_stop | rub_out
 
 // A ball that's on its way. `number` names its turn in one round, even if a switch then moves it.
 pub data Due { number: Int, in_ms: Int, at: Position }
-
-// When a ball sounds in one round. The ball itself stays as it was thrown. The book bowls it,
-// unless the turn `is_thrown`, which means that the player's own throw has taken it.
-pub data Turn { ms: Beat, ball: Ball, is_thrown: Bool = false }
-
-// A throw takes its turn where it fell, or at the top.
-spec fn Turn.is_fair(self) -> Bool { not @is_thrown or @ms == @ball.ms or @ms == 0 }
 
 // `unfinished` is the take that's being recorded. While the book is going, `round` has a turn for
 // each ball. Every turn up to `position_ms`, and at it, is over, so a throw that's written there
@@ -42,7 +36,7 @@ pub type Scorebook {
     turn.ms < @phrase.length_ms and turn.ball.ms < @phrase.length_ms
   }
   claim every turn in @round {
-    turn.is_fair() and (not turn.is_thrown or turn.ms <= @position_ms)
+    turn.is_fair() and (not turn.is_live or turn.ms <= @position_ms)
   }
   // However the switch is used, a ball is only ever bowled where it was thrown or at its step.
   claim every turn in @round {
@@ -51,11 +45,11 @@ pub type Scorebook {
   }
   claim every method except [set_strict] { @is_strict == old @is_strict }
   // Until the switch is touched, every ball is bowled just where it was thrown.
-  claim every method except [set_strict] { not old @is_as_thrown() or @is_as_thrown() }
+  claim every method except [set_strict] { not old @is_in_free_time() or @is_in_free_time() }
 
 pub fn Scorebook.new(take phrase: Phrase, is_strict: Bool = false) -> Scorebook {
   claim result.phrase == phrase and result.status is :empty | :stopped
-  claim result.is_strict == is_strict and result.is_as_thrown() == not is_strict
+  claim result.is_strict == is_strict and result.is_in_free_time() == not is_strict
 
   Scorebook { phrase, status: if phrase.balls.is_empty() { :empty } else { :stopped }, is_strict }
 }
@@ -66,7 +60,8 @@ pub fn Scorebook.is_going(self) -> Bool { @status is :recording | :playing }
 
 spec fn Scorebook.is_first_take(self) -> Bool { @is_going() and @phrase.balls.is_empty() }
 
-spec fn Scorebook.is_as_thrown(self) -> Bool {
+// Strict time is off, and has left no turn away from where its ball was thrown.
+spec fn Scorebook.is_in_free_time(self) -> Bool {
   not @is_strict and (every turn in @round { turn.ms == turn.ball.ms })
 }
 
@@ -76,83 +71,21 @@ pub fn Scorebook.next_round(self) -> List<Turn> {
   round_after(@round, @phrase.length_ms, @is_strict)
 }
 
-// A throw whose step is the top that's just ahead counts as its ball's turn there.
-fn round_after(round: [Turn], length_ms: Length, is_strict: Bool) -> List<Turn> {
-  proved require every turn in round { turn.ball.ms < length_ms and turn.is_fair() }
-  claim result.map(turn => turn.ball) == round.map(turn => turn.ball)
-  claim every turn in result { turn.ms == time_of(turn.ball, length_ms, is_strict) }
-
-  // The book never echoes a throw, and only leaves out a ball that has just been thrown.
-  claim every i, turn in round {
-    gap_ms = length_ms - turn.ms + result[i].ms
-    if result[i].is_thrown {
-      turn.is_thrown and is_strict and gap_ms <= 100
-    } else {
-      not turn.is_thrown or gap_ms >= length_ms - 100
-    }
-  }
-
-  round.map(turn => {
-    ms = time_of(turn.ball, length_ms, is_strict)
-    Turn { ms, ball: turn.ball, is_thrown: turn.is_thrown and 2 * turn.ms > length_ms and ms == 0 }
-  })
-}
-
-pub fn turns_of(balls: [Ball], length_ms: Length, is_strict: Bool) -> List<Turn> {
-  require balls.all(ball => ball.ms < length_ms)
-  claim result.map(turn => turn.ball) == balls
-  claim every turn in result {
-    turn.ms == time_of(turn.ball, length_ms, is_strict) and not turn.is_thrown
-  }
-
-  balls.map(ball => Turn { ms: time_of(ball, length_ms, is_strict), ball })
-}
-
-pub spec fn Scorebook.turns_over(self) -> [Turn] { @round.filter(turn => turn.ms <= @position_ms) }
+pub spec fn Scorebook.turns_over(self) -> [Turn] { turns_up_to(@round, @position_ms) }
 
 pub fn Scorebook.set_strict(edit self, is_strict: Bool) {
   claim self == Scorebook { ..old self, is_strict, round: @round }
   claim @turns_over() == old @turns_over()
-  claim @round == if is_strict == old @is_strict { old @round } else { (old self).switched_round() }
-
-  if is_strict == @is_strict { return }
-  @round = @switched_round()
-  @is_strict = is_strict
-}
-
-// A turn that's over stays over. One that would be moved into the past stays where it is, and so do
-// any that are due with it, so that none overtakes another. The rest take their new times.
-fn Scorebook.switched_round(self) -> List<Turn> {
-  claim result.size == @round.size
-  claim every i, turn in @round {
-    is_held = any other in @round {
-      other.ms == turn.ms and @switched_time(other.ball) <= @position_ms
+  claim @round
+    == if is_strict == old @is_strict {
+      old @round
+    } else {
+      switched_round(old @round, @position_ms, @phrase.length_ms, is_strict)
     }
 
-    result[i] == Turn { ..turn, ms: result[i].ms }
-      and result[i].ms
-        == if turn.ms <= @position_ms or is_held { turn.ms } else { @switched_time(turn.ball) }
-  }
-
-  claim result.filter(turn => turn.ms <= @position_ms) == @turns_over()
-
-  var round = List<Turn>()
-  for done, turn in @round {
-    invariant round.filter(it => it.ms <= @position_ms)
-      == @round[..done].filter(it => it.ms <= @position_ms)
-
-    stays = turn.ms <= @position_ms
-      or @round.any(other => other.ms == turn.ms and @switched_time(other.ball) <= @position_ms)
-    round.push(if stays { turn } else { Turn { ..turn, ms: @switched_time(turn.ball) } })
-  }
-
-  round
-}
-
-fn Scorebook.switched_time(self, ball: Ball) -> Beat {
-  proved require ball.ms < @phrase.length_ms
-
-  time_of(ball, @phrase.length_ms, not @is_strict)
+  if is_strict == @is_strict { return }
+  @round = switched_round(@round, @position_ms, @phrase.length_ms, is_strict)
+  @is_strict = is_strict
 }
 
 pub fn Scorebook.write(edit self, at: Position) {
@@ -160,7 +93,7 @@ pub fn Scorebook.write(edit self, at: Position) {
   claim if old @status is :waiting | :recording and (old @balls()).size < 128 {
     ball = Ball { ms: @position_ms, at, begins_take: (old @unfinished).is_empty() }
     @unfinished == old @unfinished + [ball]
-      and @round == old @round + [Turn { ms: @position_ms, ball, is_thrown: true }]
+      and @round == old @round + [Turn { ms: @position_ms, ball, is_live: true }]
       and @status == :recording
   } else {
     self == old self
@@ -169,7 +102,7 @@ pub fn Scorebook.write(edit self, at: Position) {
   if @status is not :waiting | :recording or @is_full() { return }
   thrown = Ball { ms: @position_ms, at, begins_take: @unfinished.is_empty() }
   @unfinished.push(thrown)
-  @round.push(Turn { ms: @position_ms, ball: thrown, is_thrown: true })
+  @round.push(Turn { ms: @position_ms, ball: thrown, is_live: true })
   @status = :recording
 }
 
@@ -291,7 +224,7 @@ fn Scorebook.rub_out(edit self) {
 
 // The turns that the book bowls at this time.
 pub fn Scorebook.turns_at(self, ms: Beat) -> List<Turn> {
-  @round.filter(turn => turn.ms == ms and not turn.is_thrown)
+  @round.filter(turn => turn.ms == ms and not turn.is_live)
 }
 
 // The balls that this round and the next will bowl, in order, unless something is pressed.
@@ -311,7 +244,7 @@ fn Scorebook.dues(self, turns: [Turn], rounds_ahead: u8) -> List<Due> {
   top_ms = @phrase.length_ms * rounds_ahead - @position_ms
   List
     .filled_by(turns.size, i => i)
-    .filter(i => not turns[i].is_thrown)
+    .filter(i => not turns[i].is_live)
     .map(i => Due { number: first + i, in_ms: top_ms + turns[i].ms, at: turns[i].ball.at })
 }
 
@@ -379,14 +312,14 @@ spec fn Scorebook.ms_until(self, turn: Turn) -> Int {
   turn.ms - @position_ms + (if turn.ms > @position_ms { 0 } else { @phrase.length_ms })
 }
 
-// Two rounds that have the same turns at a time, none of them thrown, bowl the same there.
+// Two rounds that have the same turns at a time, none of them live, bowl the same there.
 proof fn same_when_bowled(round: [Turn], other: [Turn], ms: Int) {
   require round.size == other.size
   require every i, turn in round {
-    turn.ms == other[i].ms and (turn.ms != ms or (turn == other[i] and not turn.is_thrown))
+    turn.ms == other[i].ms and (turn.ms != ms or (turn == other[i] and not turn.is_live))
   }
 
-  claim round.filter(turn => turn.ms == ms and not turn.is_thrown)
+  claim round.filter(turn => turn.ms == ms and not turn.is_live)
     == other.filter(turn => turn.ms == ms)
 
   if round.size > 0 { same_when_bowled(round[1..], other[1..], ms) }
@@ -396,8 +329,8 @@ proof fn same_when_bowled(round: [Turn], other: [Turn], ms: Int) {
 // book once, at its turn, and nothing else. That's if the next round is like this one, as it always
 // is until the switch is touched. This is only here to be proved.
 pub fn round_is_exact(start: Scorebook, frames: fn(Int) -> u8) -> ProofOnly<Bool> {
-  spec turns = start.round.map(turn => Turn { ..turn, is_thrown: false })
-  proved require start.is_going() and (start.is_as_thrown() or start.next_round() == turns)
+  spec turns = start.round.map(turn => Turn { ..turn, is_live: false })
+  proved require start.is_going() and (start.is_in_free_time() or start.next_round() == turns)
   claim result
 
   length_ms = start.phrase.length_ms
@@ -434,7 +367,7 @@ pub fn switched_round_is_exact(
 
   last_ms = start.phrase.length_ms - 1
   var book = start, moves = 0
-  var sounded = start.round.filter(turn => turn.is_thrown) + start.turns_at(0)
+  var sounded = start.round.filter(turn => turn.is_live) + start.turns_at(0)
   while book.position_ms < last_ms {
     invariant book.is_going() and book.phrase == start.phrase and book.balls() == start.balls()
     invariant is_permutation(sounded, book.turns_over())

@@ -3,6 +3,9 @@ import ./phrase { Ball, Beat, Length }
 
 const longest_step_ms = 200
 
+// This is half of that. Only the claims use it, so it's written out and can't drift with the code.
+pub const longest_move_ms = 100
+
 // The round is halved until a step is short enough, and no further.
 pub fn step_count(length_ms: Length) -> Int {
   claim result is 8 | 16 | 32 | 64 | 128 | 256
@@ -39,7 +42,7 @@ pub fn time_of(ball: Ball, length_ms: Length, is_strict: Bool) -> Beat {
     (result - ball.ms).abs()
   }
 
-  claim 2 * steps * (moved_ms - 1) < length_ms and moved_ms <= 100
+  claim 2 * steps * (moved_ms - 1) < length_ms and moved_ms <= longest_move_ms
 
   if not is_strict { return ball.ms }
   count = step_count(length_ms)

@@ -1,6 +1,6 @@
 // The scorebook's page. Time runs across it, and the notes rise up it.
 import ../field { Position, place_count }
-import ../scorebook { Turn }
+import ../round { Turn }
 
 // The lines are the three Gs, and the stitches are seconds.
 pub view Score(finished: [Turn], unfinished: [Turn], length_ms: Int) {
