@@ -1,12 +1,13 @@
 // The session in progress. Every change to it goes through `play`, which cues the speaker.
 import browser
 import ./field { Patience, Position, place_count }
+import ./forecast { Forecast }
 import ./keeping
 import ./motion { Motion }
 import ./scorebook { Button }
 import ./session { Choices, Move, Session }
 import ./speaker { Speaker }
-import ./synth/timetable { Forecast }
+import ./synth/timetable
 import ./tuning { Tuning }
 import ./umpire { Habit }
 
@@ -135,7 +136,7 @@ fn play(move: Move) {
   (finished, chosen) = (@state.book.phrase, @state.choices)
 
   passed_ms = if move is :wait(elapsed) { elapsed } else { 0 }
-  balls = @state.book.coming()
+  balls = forecast.coming(@state.book)
   Speaker.play(cue, Forecast { passed_ms, balls, is_held: not @is_shown })
   @has_sound = Speaker.is_connected()
   keeping.keep(finished, chosen)

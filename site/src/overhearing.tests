@@ -1,7 +1,7 @@
 // Lets a page test hear what the page sends to its speaker.
+import ./forecast { Forecast }
 import ./speaker { Speaker }
 import ./synth/mixer { Cue }
-import ./synth/timetable { Forecast }
 
 pub data FakeSpeaker { is_working: Bool = true }
 

@@ -1,3 +1,5 @@
+import ./forecast { coming }
+
 // Each ball that's bowled in a stretch of time, as the milliseconds into it and the place.
 fn listen(edit book: Scorebook, ms: Elapsed) -> List<(Int, Int)> {
   var heard = List<(Int, Int)>(), left = ms
@@ -196,7 +198,7 @@ test "a throw takes its turn at the top only if that's just ahead, and the switc
   _ = listen(edit book, u32(thrown_ms))
   book.write(8)
   book.set_strict(is_strict)
-  expect book.coming().count(ball => ball.at == 8) == Int(first_ms < 4_000)
+  expect coming(book).count(ball => ball.at == 8) == Int(first_ms < 4_000)
   expect listen(edit book, 4_000).first_where(((_, at)) => at == 8) == (first_ms - thrown_ms, 8)
 }
 

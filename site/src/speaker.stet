@@ -1,9 +1,10 @@
 // Carries cues from the page to the mixer on the audio thread.
 import browser
 import sound
+import ./forecast { Forecast }
 import ./synth/cable { Receiver, Sender, line_count }
 import ./synth/mixer { Cue }
-import ./synth/timetable { Forecast, Timetable }
+import ./synth/timetable { Timetable }
 
 // This is a port so that a test can listen in.
 pub port Speaker {

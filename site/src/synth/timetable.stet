@@ -1,15 +1,12 @@
 // A page that's busy drawing would bowl the book's balls late. So each cue comes with a forecast,
 // whose knocks are booked on the sound's own clock. This sees that each sounds just once, whether
 // that clock or the page reaches it first.
-import ../field { Elapsed, Position }
-import ../scorebook { Due }
+import ../field { Position }
+import ../forecast { Due, Forecast }
 
 // Only this much of a forecast is booked. The rest is there because a switch of strict time can put
 // off a ball that has just sounded, by as much as a round.
 pub const reach_ms = 250
-
-// `passed_ms` is the time since the last forecast. While it's held, time is standing still.
-pub data Forecast { passed_ms: Elapsed = 0, balls: List<Due> = [], is_held: Bool = false }
 
 // The `early` balls have sounded, but the page has yet to bowl them.
 pub type Timetable { pub readonly booked: List<Due> = [], early: List<Due> = [] }

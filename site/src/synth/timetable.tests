@@ -1,3 +1,4 @@
+import ../forecast { coming }
 import ../phrase { Ball, Phrase }
 import ../session { Choices, Move, Session }
 
@@ -12,14 +13,14 @@ type Rig {
 fn Rig.make(edit self, move: Move, heard_ms: Int, is_held: Bool = false) -> List<Position> {
   cue = @session.apply(move)
   passed_ms = if move is :wait(elapsed) { elapsed } else { 0 }
-  forecast = Forecast { passed_ms, balls: @session.book.coming(), is_held }
+  forecast = Forecast { passed_ms, balls: coming(@session.book), is_held }
   knocks = @timetable.revise(heard_ms, cue.knocks, forecast)
   for at in cue.knocks { @bowled[at] += 1 }
   for at in knocks { @sounded[at] += 1 }
   knocks
 }
 
-fn Rig.pass(edit self, ms: Elapsed, heard_ms: Int, is_held: Bool = false) {
+fn Rig.pass(edit self, ms: field.Elapsed, heard_ms: Int, is_held: Bool = false) {
   var left = ms, ahead_ms = heard_ms
   loop {
     step = @session.book.next_step(left)
@@ -65,7 +66,7 @@ test "each ball sounds once, however the two clocks run" (steps: List<(Step, u8)
         expect rig.sounded[at] == rig.bowled[at] + early
       }
 
-      expect is_subset(rig.timetable.early, rig.session.book.coming())
+      expect is_subset(rig.timetable.early, coming(rig.session.book))
     }
   }
 }
@@ -86,7 +87,7 @@ test "a ball that's called off in time never sounds" {
 }
 
 // A round of one second, with a ball to place 3 at each of these times, that has gone on for `ms`.
-fn played(times: [u16], is_strict: Bool, ms: Elapsed) -> Rig {
+fn played(times: [u16], is_strict: Bool, ms: field.Elapsed) -> Rig {
   balls = times.map(time => Ball { ms: Int(time), at: 3, begins_take: true })
   var rig = Rig { session: Session(kept: Phrase(1_000, balls), choices: Choices { is_strict }) }
   _ = rig.make(:press(:play_or_stop), 0)
