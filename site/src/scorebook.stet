@@ -157,10 +157,10 @@ pub fn Scorebook.press(edit self, button: Button) -> List<Turn> {
       return @turns_at(0)
     }
     (:record, :playing) => @status = :recording
-    (:record, :recording) => return @finish_take()
+    (:record, :recording) => return @finish_take(@position_ms)
     (:play_or_stop, :playing) => @abandon()
     (:play_or_stop, :recording) => {
-      _ = @finish_take()
+      _ = @finish_take(@position_ms)
       @abandon()
     }
     (:rub_out, _) => @rub_out()
@@ -173,16 +173,11 @@ pub fn Scorebook.press(edit self, button: Button) -> List<Turn> {
 pub fn Scorebook.abandon(edit self) { self = Scorebook(@phrase, is_strict: @is_strict) }
 
 // A first take fixes the round's length. Unless that's padded, the round is then back at its top.
-fn Scorebook.finish_take(edit self) -> List<Turn> {
-  proved require @status == :recording
+fn Scorebook.finish_take(edit self, ended_ms: Int) -> List<Turn> {
+  proved require @status == :recording and @position_ms <= ended_ms <= @phrase.length_ms
 
   // A ball that's thrown in the last millisecond still has to fall inside the round.
-  taken_ms = if @unfinished.any(ball => ball.ms == @position_ms) {
-    @position_ms + 1
-  } else {
-    @position_ms
-  }
-
+  taken_ms = if @unfinished.any(ball => ball.ms == ended_ms) { ended_ms + 1 } else { ended_ms }
   length_ms = if @phrase.balls.is_empty() {
     max(shortest_round_ms, taken_ms)
   } else {
@@ -192,9 +187,11 @@ fn Scorebook.finish_take(edit self) -> List<Turn> {
   @phrase = Phrase(length_ms, @balls())
   @unfinished = []
   @status = :playing
-  if @position_ms < length_ms { return [] }
+  if ended_ms < length_ms { return [] }
 
-  // The top is reached from the round's last millisecond.
+  // go_round moves the position on at once, but has to be given a book that keeps its claims. They
+  // want a position that's inside the new round and not before any throw, as its last millisecond
+  // is.
   @position_ms = length_ms - 1
   @go_round()
 }
@@ -276,11 +273,5 @@ pub fn Scorebook.wait(edit self, elapsed: Elapsed) -> List<Turn> {
     return @turns_at(@position_ms)
   }
 
-  if @phrase.balls.is_empty() {
-    @phrase = Phrase(@phrase.length_ms, @unfinished)
-    @unfinished = []
-    @status = :playing
-  }
-
-  @go_round()
+  if @phrase.balls.is_empty() { @finish_take(@phrase.length_ms) } else { @go_round() }
 }

@@ -1,3 +1,4 @@
+import ../field { Elapsed }
 import ../forecast { coming }
 import ../phrase { Ball, Phrase }
 import ../session { Choices, Move, Session }
@@ -20,7 +21,7 @@ fn Rig.make(edit self, move: Move, heard_ms: Int, is_held: Bool = false) -> List
   knocks
 }
 
-fn Rig.pass(edit self, ms: field.Elapsed, heard_ms: Int, is_held: Bool = false) {
+fn Rig.pass(edit self, ms: Elapsed, heard_ms: Int, is_held: Bool = false) {
   var left = ms, ahead_ms = heard_ms
   loop {
     step = @session.book.next_step(left)
@@ -87,7 +88,7 @@ test "a ball that's called off in time never sounds" {
 }
 
 // A round of one second, with a ball to place 3 at each of these times, that has gone on for `ms`.
-fn played(times: [u16], is_strict: Bool, ms: field.Elapsed) -> Rig {
+fn played(times: [u16], is_strict: Bool, ms: Elapsed) -> Rig {
   balls = times.map(time => Ball { ms: Int(time), at: 3, begins_take: true })
   var rig = Rig { session: Session(kept: Phrase(1_000, balls), choices: Choices { is_strict }) }
   _ = rig.make(:press(:play_or_stop), 0)
