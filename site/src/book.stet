@@ -2,8 +2,9 @@
 import ./commentary
 import ./game
 import ./keeping
-import ./print/score { Bookmark, Score }
-import ./round { turns_of }
+import ./phrase { Ball, Length }
+import ./print/score { Bookmark, Mark, Score }
+import ./steps { time_of }
 
 pub view Book() {
   live status = game.book.status
@@ -13,8 +14,8 @@ pub view Book() {
 
   // A first take has no steps until it has a length.
   live has_steps = game.book.is_strict and not @finished.balls.is_empty()
-  live dry_marks = turns_of(@finished.balls, @finished.length_ms, @has_steps)
-  live wet_marks = turns_of(@unfinished, @finished.length_ms, @has_steps)
+  live dry_marks = marks_of(@finished.balls, @finished.length_ms, @has_steps)
+  live wet_marks = marks_of(@unfinished, @finished.length_ms, @has_steps)
 
   <section class="book" aria-label="Scorebook">
     <div class="buttons">
@@ -53,6 +54,12 @@ pub view Book() {
       <StrictSwitch is_on={game.choices.is_strict}/>
     </div>
   </section>
+}
+
+fn marks_of(balls: [Ball], length_ms: Length, has_steps: Bool) -> List<Mark> {
+  require balls.all(ball => ball.ms < length_ms)
+
+  balls.map(ball => Mark { ms: time_of(ball, length_ms, has_steps), at: ball.at })
 }
 
 view StrictSwitch(is_on: Bool) {

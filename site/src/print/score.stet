@@ -1,9 +1,10 @@
 // The scorebook's page. Time runs across it, and the notes rise up it.
 import ../field { Position, place_count }
-import ../round { Turn }
+
+pub data Mark { ms: Int, at: Position }
 
 // The lines are the three Gs, and the stitches are seconds.
-pub view Score(finished: [Turn], unfinished: [Turn], length_ms: Int) {
+pub view Score(finished: [Mark], unfinished: [Mark], length_ms: Int) {
   <svg>
     for at in [0, 5, 10] {
       <line class="stave" x2="100%" y1="{up(at)}%" y2="{up(at)}%"/>
@@ -12,16 +13,16 @@ pub view Score(finished: [Turn], unfinished: [Turn], length_ms: Int) {
       x = across(1000 * second, length_ms)
       <line class="second" x1="{x}%" x2="{x}%" y2="100%"/>
     }
-    <g class="misprint rust"><Marks turns={finished} length_ms={length_ms}/></g>
-    <g class="marks"><Marks turns={finished} length_ms={length_ms}/></g>
-    <g class="wet marks"><Marks turns={unfinished} length_ms={length_ms}/></g>
+    <g class="misprint rust"><Marks marks={finished} length_ms={length_ms}/></g>
+    <g class="marks"><Marks marks={finished} length_ms={length_ms}/></g>
+    <g class="wet marks"><Marks marks={unfinished} length_ms={length_ms}/></g>
   </svg>
 }
 
 // They're put off register all together, since each shape that's moved by itself slows every frame.
-view Marks(turns: [Turn], length_ms: Int) {
-  for i, turn in turns key i {
-    <circle cx="{across(turn.ms, length_ms)}%" cy="{up(turn.ball.at)}%" r="3.5"/>
+view Marks(marks: [Mark], length_ms: Int) {
+  for i, mark in marks key i {
+    <circle cx="{across(mark.ms, length_ms)}%" cy="{up(mark.at)}%" r="3.5"/>
   }
 }
 
