@@ -130,7 +130,7 @@ footer button, .book button, .slip button {
 .buttons { display: grid; grid-template-columns: 1.1fr 0.9fr 0.95fr 1.05fr; gap: 0.5rem }
 .book button { gap: 0.3em; min-width: 0; height: 2.4rem; padding: 0; white-space: nowrap; touch-action: manipulation }
 .book button[aria-disabled="true"] { background: none; border-style: dashed; box-shadow: none; opacity: 0.7 }
-.book .record { touch-action: none }
+.book [data-marks-beat] { touch-action: none }
 .book .record[aria-pressed="true"] { color: var(--cream); background: #a52c14; border-color: var(--indigo); box-shadow: 3px 2px var(--ochre) }
 .book .shortcut { padding-inline: 0.3em; font-size: 0.8em; line-height: 1.3; border: 1px solid }
 .paper { display: grid; grid-template-columns: minmax(0, 1fr) auto; column-gap: 0.5rem }

@@ -1,5 +1,6 @@
 // The scorebook and its buttons, which are printed below the green.
 import ./commentary
+import ./fingers { BeatButton }
 import ./game
 import ./keeping
 import ./phrase { Ball, Length }
@@ -19,7 +20,15 @@ pub view Book() {
 
   <section class="book" aria-label="Scorebook">
     <div class="buttons">
-      <RecordButton is_taking={@is_taking}/>
+      <BeatButton
+        class="record"
+        aria-pressed={@is_taking}
+        aria-keyshortcuts="1"
+        on.press={game.press(:record)}
+      >
+        "Record"
+        <span class="shortcut" aria-hidden="true">"1"</span>
+      </BeatButton>
       <button
         aria-disabled={@status == :empty}
         aria-keyshortcuts="2"
@@ -77,29 +86,4 @@ view StrictSwitch(is_on: Bool) {
     </span>
     <span class="shortcut" aria-hidden="true">"3"</span>
   </label>
-}
-
-// It marks a beat, so like a place it acts as it goes down. A mouse's click mustn't then undo that,
-// but a keyboard or a screen reader may send just the click. A finger's never gets here.
-view RecordButton(is_taking: Bool) {
-  var is_down = false
-
-  <button
-    class="record"
-    aria-pressed={is_taking}
-    aria-keyshortcuts="1"
-    on.pointerdown={
-      @is_down = event.button == 0 and not event.touch
-      if event.button == 0 { game.press(:record) }
-    }
-    on.click={if not replace(edit @is_down, false) { game.press(:record) }}
-    on.keydown={
-      if event.key is not "Enter" | " " { return }
-      @is_down = false
-      if event.repeat and event.key == "Enter" { event.prevent_default() }
-    }
-  >
-    "Record"
-    <span class="shortcut" aria-hidden="true">"1"</span>
-  </button>
 }

@@ -7,8 +7,9 @@ const drag_distance = 15.0
 
 const touchable = ".place, .tag, button, label, input"
 
-// The rest act as the finger lands.
-const clickable = "button:not(.record), label, input"
+// These act as the finger lifts. The other touchable things act as it lands, by their own handlers:
+// a place and its tag, in green.stet, and a BeatButton, below.
+const clickable = "button:not([data-marks-beat]), label, input"
 
 // A finger that came down on a control, and hasn't been dragged.
 type Tap { control: HTMLElement, x: F64, y: F64 }
@@ -80,4 +81,28 @@ fn drop_second_click(event: browser.PointerEvent) {
   if not (@is_finger_latest and event.detail > 0 and is_pressing) { return }
   event.prevent_default()
   event.stop_propagation()
+}
+
+// A button that marks a beat, so like a place it acts as it goes down. A mouse's click mustn't then
+// undo that, but a keyboard or a screen reader may send just the click. A finger's never gets here,
+// since the button isn't `clickable`, and drop_second_click stops the browser's.
+pub view BeatButton(children: view(), on.press, ...button) {
+  var is_click_spent = false
+
+  <button
+    data-marks-beat=""
+    on.pointerdown={
+      @is_click_spent = event.button == 0 and not event.touch
+      if event.button == 0 { on.press() }
+    }
+    on.click={if not replace(edit @is_click_spent, false) { on.press() }}
+    on.keydown={
+      if event.key is not "Enter" | " " { return }
+      @is_click_spent = false
+      if event.repeat and event.key == "Enter" { event.prevent_default() }
+    }
+    ...
+  >
+    children()
+  </button>
 }
