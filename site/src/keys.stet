@@ -11,23 +11,28 @@ const codes = [
 // On another layout, each label corrects itself when its key is pressed.
 pub var labels: List<Text> = ["a", "s", "d", "f", "g", "h", "j", "k", "l", ";", "'"]
 
-table button_for(code: Str) -> Button? {
-  "Digit1" => :record
-  "Digit2" => :play_or_stop
+type Shortcut = press(Button) | switch_strict_time
+
+table shortcut_for(code: Str) -> Shortcut? {
+  "Digit1" => :press(:record)
+  "Digit2" => :press(:play_or_stop)
+  "Digit3" => :switch_strict_time
   else     => none
+}
+
+fn follow(shortcut: Shortcut) {
+  match shortcut {
+    :press(button) => game.press(button)
+    :switch_strict_time => game.set_strict(not game.choices.is_strict)
+  }
 }
 
 pub fn press(event: KeyEvent) {
   if event.ctrl or event.meta or event.alt { return }
   if event.key == "Escape" { game.call_dog() }
-  if button_for(event.code) is some(button) {
+  if shortcut_for(event.code) is some(shortcut) {
     event.prevent_default()
-    if not event.repeat { game.press(button) }
-  }
-
-  if event.code == "Digit3" {
-    event.prevent_default()
-    if not event.repeat { game.set_strict(not game.choices.is_strict) }
+    if not event.repeat { follow(shortcut) }
   }
 
   at = Position(codes.find(event.code) else return)
