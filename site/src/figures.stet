@@ -3,7 +3,7 @@ import math { pi }
 import ./commentary
 import ./field { Position, place_count }
 import ./game
-import ./motion { Ball }
+import ./motion { Flight }
 import ./print/dog { Dog }
 import ./print/fielder { Fielder }
 import ./print/geometry { Point }
@@ -20,11 +20,11 @@ pub view Figures(layout: Layout) {
       <JostledFielder at={at} layout={layout}/>
       <WalkingSheep at={at} layout={layout}/>
     }
-    for i, ball in game.movement.balls key i {
-      if ball.is_from_book {
-        <BookBall ball={ball} layout={layout}/>
+    for i, flight in game.movement.flights key i {
+      if flight.is_from_book {
+        <BookBall flight={flight} layout={layout}/>
       } else {
-        <FlyingBall ball={ball} layout={layout}/>
+        <FlyingBall flight={flight} layout={layout}/>
       }
     }
     if game.call_dog.running { <Dog layout={layout}/> }
@@ -34,7 +34,7 @@ pub view Figures(layout: Layout) {
 view UmpireAtWork(layout: Layout) {
   live target: Position? = match game.duty {
     :conducting(at) | :counting(at) => at
-    else => game.movement.balls.last()?.to
+    else => game.movement.flights.last()?.to
   }
 
   <g transform="translate(0 24)">
@@ -81,29 +81,29 @@ view WalkingSheep(at: Position, layout: Layout) {
   </g>
 }
 
-view FlyingBall(ball: Ball, layout: Layout) {
-  live hands = layout.place(ball.to) + raised_hands
+view FlyingBall(flight: Flight, layout: Layout) {
+  live hands = layout.place(flight.to) + raised_hands
 
   for i in 1..12 {
     along = F64(i) / 12.0
-    if along < ball.flight() {
+    if along < flight.progress() {
       <circle class="cream" r={2.0 + 4.0 * along} transform={arc_to(@hands, along).translation()}/>
     }
   }
-  <g class="ball" transform={arc_to(@hands, ball.flight()).translation()}>
+  <g class="ball" transform={arc_to(@hands, flight.progress()).translation()}>
     <circle r="13"/>
     <path d="M-7 -9Q3 -3 6 10"/>
   </g>
 }
 
 // It's a spinning leaf of the book, and leaves no trail.
-view BookBall(ball: Ball, layout: Layout) {
-  live spot = arc_to(layout.place(ball.to) + raised_hands, ball.flight())
+view BookBall(flight: Flight, layout: Layout) {
+  live spot = arc_to(layout.place(flight.to) + raised_hands, flight.progress())
 
   <path
     class="leaf"
     d="M0 -21L21 0L0 21L-21 0ZM-10 -4H10M-10 4H10"
-    transform="{@spot.translation()} rotate({180.0 * ball.flight()})"
+    transform="{@spot.translation()} rotate({180.0 * flight.progress()})"
   />
 }
 

@@ -10,9 +10,10 @@ const leaving_ms = 700
 // A sheep stops short of a place that's still the fielder's, and hops in once it's hers.
 const nearest_approach = 0.72
 
-pub data Ball { to: Position, is_from_book: Bool, age_ms: Int = 0 }
+// A ball on its way to a fielder's hands, where it stays for a moment.
+pub data Flight { to: Position, is_from_book: Bool, age_ms: Int = 0 }
 
-pub fn Ball.flight(self) -> F64 { fraction(@age_ms, flight_ms) }
+pub fn Flight.progress(self) -> F64 { fraction(@age_ms, flight_ms) }
 
 // `walk` runs from 0, with the sheep on the boundary, to 1, with her in the place.
 pub data Moves { walk: F64 = 0.0, is_bolting: Bool = false, catching_ms: Int = 0, gone_ms: Int = 0 }
@@ -23,18 +24,21 @@ pub fn Moves.reach(self) -> F64 { fraction(@catching_ms, lowering_ms) }
 // How far a fielder who has lost his place has got with leaving it.
 pub fn Moves.departure(self) -> F64 { fraction(@gone_ms, leaving_ms) }
 
-pub data Motion { places: [Moves; place_count] = [Moves {}; place_count], balls: List<Ball> = [] }
+pub data Motion {
+  places: [Moves; place_count] = [Moves {}; place_count],
+  flights: List<Flight> = [],
+}
 
 pub fn Motion.throw_to(edit self, at: Position, is_from_book: Bool) {
-  @balls.push(Ball { to: at, is_from_book })
+  @flights.push(Flight { to: at, is_from_book })
   @places[at].catching_ms = flight_ms + hold_ms + lowering_ms
   @places[at].gone_ms = 0
 }
 
 pub fn Motion.follow(edit self, field: Field, elapsed: Elapsed) {
   for at, place in field.places { @places[at].follow(place, elapsed) }
-  for edit ball in @balls { ball.age_ms += elapsed }
-  @balls.retain(ball => ball.age_ms < flight_ms + hold_ms)
+  for edit flight in @flights { flight.age_ms += elapsed }
+  @flights.retain(flight => flight.age_ms < flight_ms + hold_ms)
 }
 
 fn Moves.follow(edit self, place: Place, elapsed: Elapsed) {

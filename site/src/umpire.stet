@@ -29,10 +29,10 @@ const tunes: [[Position; balls_in_over]; 5] = [
   [2, 3, 4, 2, 1, 0],
 ]
 
-type Ball = Int where 0 <= it < balls_in_over
+type BallInOver = Int where 0 <= it < balls_in_over
 
 // `waited_ms` runs from when he was left alone, or from the last ball of his over.
-pub type Umpire { waited_ms: Int = 0, next_ball: Ball = 0, overs: Int = 0 }
+pub type Umpire { waited_ms: Int = 0, next_ball: BallInOver = 0, overs: Int = 0 }
   claim @waited_ms >= 0 and @overs >= 0
 
 pub fn Umpire.new() -> Umpire { Umpire {} }
