@@ -141,9 +141,8 @@ fn play(move: Move) {
   @has_sound = Speaker.is_connected()
   keeping.keep(finished, chosen)
   if move is :wait(elapsed) { @movement.follow(@current.field, elapsed) }
-  for i, at in cue.knocks {
-    @movement.throw_to(at, i >= cue.knocks.size - @state.bowled.size)
-  }
+  for at in @state.thrown { @movement.throw_to(at, is_from_book: false) }
+  for at in @state.bowled { @movement.throw_to(at, is_from_book: true) }
 }
 
 // A hidden tab gets no frames, so the field waits for the player to come back.

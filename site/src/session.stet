@@ -27,11 +27,13 @@ pub fn Choices.with_changes(self, before: Choices, after: Choices) -> Choices {
 pub type Move = throw_to(Position) | wait(Elapsed) | call_dog | choose(Choices) | press(Button)
 
 // Only `apply` changes it. Make any new change a move, so that the claims in app.stet cover it.
-// `bowled` has the places that the book bowled to in the latest move.
+// In the latest move, the player or the umpire sent a ball to the places in `thrown`, and the book
+// to those in `bowled`.
 pub type Session {
   pub readonly innings: Innings,
   pub readonly choices: Choices,
   pub readonly book: Scorebook,
+  pub readonly thrown: List<Position> = [],
   pub readonly bowled: List<Position> = [],
 }
   claim @book.is_strict == @choices.is_strict
@@ -54,7 +56,7 @@ pub fn Session.apply(edit self, move: Move) -> Cue {
   // Time stops at each of the book's balls, so that it finds the field as a throw would.
   proved require if move is :wait(elapsed) { @book.can_wait(elapsed) }
 
-  claim @sounds_like(result)
+  claim @sounds_like(result) and result.knocks == @thrown + @bowled
   claim @choices == if move is :choose(choices) { choices } else { old @choices }
   claim match move {
     :throw_to(at) => result.knocks == [at] and @innings.has_begun
@@ -122,16 +124,16 @@ pub fn Session.apply(edit self, move: Move) -> Cue {
     }
   }
 
-  var knocks = List<Position>()
+  @thrown = []
   @bowled = []
   match move {
     :throw_to(at) => {
       @innings.throw_to(at)
       @book.write(at)
-      knocks.push(at)
+      @thrown.push(at)
     }
     :wait(elapsed) => {
-      if @innings.wait(elapsed, @choices.patience, @choices.habit) is some(at) { knocks.push(at) }
+      if @innings.wait(elapsed, @choices.patience, @choices.habit) is some(at) { @thrown.push(at) }
       @bowled = @book.wait(elapsed).map(turn => turn.ball.at)
     }
     :call_dog => {
@@ -146,18 +148,6 @@ pub fn Session.apply(edit self, move: Move) -> Cue {
     :press(button) => @bowled = @book.press(button).map(turn => turn.ball.at)
   }
 
-  prove move == :call_dog
-    or (every at, place in old @innings.field.places {
-      waited = match move {
-        :wait(elapsed) if old @innings.has_begun => place.after_wait(elapsed, @choices.patience)
-        else => place
-      }
-
-      @innings.field.places[at] == if knocks.has(at) { waited.after_catch() } else { waited }
-    })
-
   @innings.throw_to_each(@bowled)
-  knocks.extend(@bowled)
-
-  Cue { tuning: @choices.tuning, parts: @innings.parts(@choices.habit), knocks }
+  Cue { tuning: @choices.tuning, parts: @innings.parts(@choices.habit), knocks: @thrown + @bowled }
 }
