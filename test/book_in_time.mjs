@@ -6,10 +6,9 @@ import { crc32 } from "node:zlib"
 import { withPage } from "./support/chromium.mjs"
 import { blockSize, findKnocks, humOf } from "./support/hearing.mjs"
 import { harshness, report } from "./support/judge.mjs"
-import { eavesdrop, keys } from "./support/player.mjs"
+import { keys, playOrStopKey, strictTimeKey } from "./support/keys.mjs"
+import { eavesdrop } from "./support/player.mjs"
 
-const playOrStop = { key: "2", code: "Digit2" }
-const strictTime = { key: "3", code: "Digit3" }
 const onTimeMs = 30
 const holdUpMs = 250
 
@@ -75,19 +74,7 @@ async function hide(ms) {
   stills.push([began, become("visible")])
 }
 
-await withPage(eavesdrop, async (page) => {
-  const evaluate = async (expression) =>
-    (await page("Runtime.evaluate", { expression, awaitPromise: true, returnByValue: true }))?.result.value
-  const press = (key) => Promise.all(["keyDown", "keyUp"].map((type) => page("Input.dispatchKeyEvent", { type, ...key })))
-
-  async function until(expression) {
-    const deadline = Date.now() + 60_000
-    while (!(await evaluate(expression))) {
-      if (Date.now() > deadline) throw new Error(`waited too long for ${expression}`)
-      await sleep(100)
-    }
-  }
-
+await withPage(eavesdrop, async ({ send, evaluate, until, press, resize }) => {
   // Plays the phrase while `perform` runs, which gives the places that it threw to, and then stops it.
   async function check(name, phrase, { slowdown = 1, isAsleep = false, limitMs = onTimeMs, otherFaults = () => [] }, perform) {
     await evaluate(`delete window.takeTape, location.search = "?book=${codeOf(phrase)}"`)
@@ -97,12 +84,12 @@ await withPage(eavesdrop, async (page) => {
       await sleep(1100)
       await evaluate("takeTape().then(() => {})")
     }
-    await page("Emulation.setCPUThrottlingRate", { rate: slowdown })
+    await send("Emulation.setCPUThrottlingRate", { rate: slowdown })
     await evaluate(`(${noteHoldUps})(${holdUpMs})`)
-    await press(playOrStop)
+    await press(playOrStopKey)
     const places = (await perform()) ?? []
-    await press(playOrStop)
-    await page("Emulation.setCPUThrottlingRate", { rate: 1 })
+    await press(playOrStopKey)
+    await send("Emulation.setCPUThrottlingRate", { rate: 1 })
     await sleep(400)
 
     const { left, right, times, rate, received } = JSON.parse(await evaluate("takeTape().then(JSON.stringify)"))
@@ -128,7 +115,7 @@ await withPage(eavesdrop, async (page) => {
 
   const inFrame = (work) => evaluate(`new Promise(requestAnimationFrame).then(() => void (${stayBusy})(${work}))`)
 
-  await page("Emulation.setDeviceMetricsOverride", { width: 1280, height: 800, deviceScaleFactor: 1, mobile: false })
+  await resize(1280, 800)
   await until(`"takeTape" in window`)
 
   // The first knock has to wait for the sound to wake, which can take a quarter of a second.
@@ -145,7 +132,7 @@ await withPage(eavesdrop, async (page) => {
 
   // Some switch falls just before each ball, when the sound has it but the page hasn't.
   await check("switched over and over", wavering, { limitMs: onTimeMs + 15 }, async () => {
-    for (const end = Date.now() + 3000; Date.now() < end; ) await Promise.all([press(strictTime), sleep(23)])
+    for (const end = Date.now() + 3000; Date.now() < end; ) await Promise.all([press(strictTimeKey), sleep(23)])
   })
 
   // Each key is on a place that has a knock booked, and falls between two of the book's balls.

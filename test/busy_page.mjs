@@ -3,7 +3,8 @@
 // draws keys, touches and calls of the dog at any pace, and keeps that thread busy between them and
 // afterward. So sound that waits for a reply, a timer or a frame is late, even on a fast machine.
 import { faultsOf, report } from "./support/judge.mjs"
-import { dog, keys, row, withPlayer } from "./support/player.mjs"
+import { dog, keys, row } from "./support/keys.mjs"
+import { withPlayer } from "./support/player.mjs"
 
 const seeds = process.argv.length > 2 ? process.argv.slice(2).map(Number) : [1, 2, 3, 4]
 

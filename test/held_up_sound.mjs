@@ -3,8 +3,8 @@
 // play for each way that the sound can be held up. Only the chord that wakes the sound may wait for it.
 import { setTimeout as sleep } from "node:timers/promises"
 import { report } from "./support/judge.mjs"
+import { keys, row } from "./support/keys.mjs"
 import { withOutages } from "./support/outage.mjs"
-import { keys, row } from "./support/player.mjs"
 
 const seeds = process.argv.length > 2 ? process.argv.slice(2).map(Number) : [1, 2]
 

@@ -1,9 +1,8 @@
 #!/usr/bin/env node
 // A page test only has a US keyboard. This presses the home row of other layouts in Chromium.
 import assert from "node:assert/strict"
-import { setTimeout as sleep } from "node:timers/promises"
 import { withPage } from "./support/chromium.mjs"
-import { keys, row } from "./support/player.mjs"
+import { keys, row } from "./support/keys.mjs"
 
 const layouts = {
   French: "qsdfghjklmù",
@@ -20,22 +19,19 @@ function stopTime() {
   addEventListener("keydown", (event) => (window.lastKey = event), true)
 }
 
-await withPage(stopTime, async (page) => {
-  const evaluate = async (expression) => (await page("Runtime.evaluate", { expression, returnByValue: true }))?.result.value
+await withPage(stopTime, async ({ evaluate, count, press, untilDrawn }) => {
   const all = (selector, read) => evaluate(`[...document.querySelectorAll("${selector}")].map(${read})`)
   const labels = () => all(".key", (label) => label.textContent)
-  const balls = async () => (await all(".ball", () => 0)).length
+  const balls = () => count(".ball")
   const aim = async () => (await all(".umpire", (umpire) => umpire.innerHTML))[0]
 
-  // Gives the number of balls that the key throws.
-  async function press(code, key, options = {}) {
+  async function ballsThrownBy(code, key, options = {}) {
     const before = await balls()
-    for (const type of ["keyDown", "keyUp"]) await page("Input.dispatchKeyEvent", { type, code, key, ...options })
+    await press({ code, key, ...options })
     return (await balls()) - before
   }
 
-  const deadline = Date.now() + 60_000
-  while (!(await labels())?.length && Date.now() < deadline) await sleep(100)
+  await untilDrawn()
   const expected = [..."asdfghjkl;'"]
   assert.deepEqual(await labels(), expected)
 
@@ -48,7 +44,7 @@ await withPage(stopTime, async (page) => {
 
   for (const [name, letters] of Object.entries(layouts)) {
     for (const at of row) {
-      assert.equal(await press(keys[at].code, letters[at]), 1)
+      assert.equal(await ballsThrownBy(keys[at].code, letters[at]), 1)
       assert.equal(aims.indexOf(await aim()), at)
       assert.ok(await evaluate("lastKey.defaultPrevented"))
       expected[at] = letters[at]
@@ -57,14 +53,14 @@ await withPage(stopTime, async (page) => {
     console.log(`ok: each ${name} key plays its place, and corrects just its own label`)
   }
 
-  assert.equal(await press("Quote", "Ä", { modifiers: shift }), 1)
-  assert.equal(await press("Quote", "Dead"), 1)
+  assert.equal(await ballsThrownBy("Quote", "Ä", { modifiers: shift }), 1)
+  assert.equal(await ballsThrownBy("Quote", "Dead"), 1)
   assert.deepEqual(await labels(), expected)
   console.log("ok: a shifted key and a dead key play, and leave the label alone")
 
-  assert.equal(await press("KeyQ", "a"), 0)
+  assert.equal(await ballsThrownBy("KeyQ", "a"), 0)
   for (const modifiers of [alt, ctrl, meta]) {
-    assert.equal(await press("KeyL", "@", { modifiers }), 0)
+    assert.equal(await ballsThrownBy("KeyL", "@", { modifiers }), 0)
     assert.ok(await evaluate("!lastKey.defaultPrevented"))
   }
   assert.deepEqual(await labels(), expected)

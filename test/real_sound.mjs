@@ -1,8 +1,8 @@
 #!/usr/bin/env node
 // The page tests use a fake speaker. This listens to what the built page really sends to Chromium's.
 import assert from "node:assert/strict"
-import { setTimeout as sleep } from "node:timers/promises"
 import { withPage } from "./support/chromium.mjs"
+import { dog, keys } from "./support/keys.mjs"
 
 // This runs in the page, and taps whatever is connected to the speakers.
 function eavesdrop() {
@@ -34,40 +34,30 @@ const mishaps = {
   "an old browser": () => delete window.AudioContext,
 }
 
-await withPage(eavesdrop, async (page) => {
-  const evaluate = async (expression) => (await page("Runtime.evaluate", { expression }))?.result.value
-
-  async function until(what, expression) {
-    const deadline = Date.now() + 60_000
-    while (!(await evaluate(expression))) {
-      if (Date.now() > deadline) throw new Error(`never ${what}`)
-      await sleep(100)
-    }
+await withPage(eavesdrop, async ({ send, evaluate, until, press, preload }) => {
+  async function expect(what, expression) {
+    await until(expression)
     console.log(what)
   }
 
-  const hear = (what, test) => until(`heard ${what}`, `window.heard?.splice(0).some(${test})`)
-
-  async function press(key, code) {
-    for (const type of ["keyDown", "keyUp"]) await page("Input.dispatchKeyEvent", { type, key, code })
-  }
+  const hear = (what, test) => expect(`heard ${what}`, `window.heard?.splice(0).some(${test})`)
 
   await hear("silence", ({ peak }) => peak === 0)
-  await press("k", "KeyK")
+  await press(keys[7])
   await hear("the first key's B", (it) => it.peak > 0.1 && Math.abs(it.hertz - 490) < 5)
   await hear("a sheep's low G", (it) => it.sheep > 0 && it.peak > 0.02 && Math.abs(it.hertz - 196) < 5)
   await hear("the whole flock, softly", (it) => it.sheep === 11 && it.peak > 0.05 && it.peak < 0.6)
-  await press("Escape", "Escape")
+  await press(keys[dog])
   await hear("silence after the dog", (it) => it.sheep === 0 && it.peak === 0)
   await evaluate(`document.querySelectorAll("[name=tuning]")[2].click()`)
-  await press("k", "KeyK")
+  await press(keys[7])
   await hear("the same key's C in Evensong", (it) => it.peak > 0.1 && Math.abs(it.hertz - 523) < 5)
 
   const alert = `document.querySelector("header [role=alert]")`
-  await until("saw no alert while there was sound", `!${alert}`)
+  await expect("saw no alert while there was sound", `!${alert}`)
 
   async function expectAlert(cause) {
-    await until(`saw an alert for ${cause}`, `!window.isStale && ${alert} !== null`)
+    await expect(`saw an alert for ${cause}`, `!window.isStale && ${alert} !== null`)
     assert.equal(await evaluate(`${alert}.textContent`), "There's no sound. Try reloading, in a recent browser and at an https address.")
     await evaluate("window.isStale = true")
   }
@@ -75,8 +65,8 @@ await withPage(eavesdrop, async (page) => {
   await evaluate("tuningLine.offset.value = 99")
   await expectAlert("a mixer that panics in mid-play")
   for (const [cause, mishap] of Object.entries(mishaps)) {
-    await page("Page.addScriptToEvaluateOnNewDocument", { source: `(${mishap})()` })
-    await page("Page.reload")
+    await preload(mishap)
+    await send("Page.reload")
     await expectAlert(cause)
   }
 })

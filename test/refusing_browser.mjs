@@ -1,8 +1,8 @@
 #!/usr/bin/env node
 // A page test's browser always copies, and always has storage. This one is made to refuse.
 import assert from "node:assert/strict"
-import { setTimeout as sleep } from "node:timers/promises"
 import { withPage } from "./support/chromium.mjs"
+import { keys, recordKey } from "./support/keys.mjs"
 import { placesIn } from "./support/links.mjs"
 
 // These run in the page. Each is given with the words that it should bring up.
@@ -27,34 +27,18 @@ function refuseUntilTold() {
   }
 }
 
-await withPage(() => {}, async (page) => {
-  const evaluate = async (expression) => (await page("Runtime.evaluate", { expression, userGesture: true }))?.result.value
+await withPage(() => {}, async ({ home, evaluate, until, press, preload, untilDrawn, visit }) => {
   const textOf = (selector) => evaluate(`document.querySelector("${selector}")?.textContent`)
-  const click = (label) => evaluate(`[...document.querySelectorAll("button")].find((it) => it.textContent === "${label}").click()`)
+  const click = (label) => evaluate(`[...document.querySelectorAll("button")].find((it) => it.textContent === "${label}").click()`, { userGesture: true })
 
-  async function until(expression) {
-    const deadline = Date.now() + 60_000
-    while (!(await evaluate(expression))) {
-      if (Date.now() > deadline) throw new Error(`waited too long for ${expression}`)
-      await sleep(50)
-    }
-  }
-
-  async function visit(url) {
-    await evaluate("window.isStale = true")
-    await page("Page.navigate", { url })
-    await until(`!window.isStale && document.querySelector(".book") !== null`)
-  }
-
-  await until(`document.querySelector(".book") !== null`)
-  const home = await evaluate("location.href")
+  await untilDrawn()
 
   // This comes first, since each of the other refusals lasts for as long as the browser.
   await evaluate(`(${refuseUntilTold})()`)
   await click("Copy link")
   await until(`document.querySelector(".slip") !== null`)
   assert.match(await textOf(".slip [role=alert]"), /wouldn't copy/)
-  for (const code of ["Digit1", "KeyA", "Digit1"]) await page("Input.dispatchKeyEvent", { type: "keyDown", code })
+  for (const key of [recordKey, keys[0], recordKey]) await press(key)
   await until("localStorage.scorebook !== undefined")
   const code = await evaluate("localStorage.scorebook")
   assert.deepEqual(placesIn(code), [0])
@@ -69,9 +53,9 @@ await withPage(() => {}, async (page) => {
 
   for (const [name, [words, refuse]] of Object.entries(refusals)) {
     await evaluate("localStorage.clear()")
-    await page("Page.addScriptToEvaluateOnNewDocument", { source: `(${refuse})()` })
+    await preload(refuse)
     await visit(home)
-    for (const code of ["Digit1", "KeyA", "KeyD", "Digit1"]) await page("Input.dispatchKeyEvent", { type: "keyDown", code })
+    for (const key of [recordKey, keys[0], keys[2], recordKey]) await press(key)
     if (words === "wouldn't copy") await click("Copy link")
     await until(`document.querySelector(".slip") !== null`)
     assert.match(await textOf(".slip [role=alert]"), new RegExp(words))

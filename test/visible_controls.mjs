@@ -1,8 +1,10 @@
 #!/usr/bin/env node
 // Looks at Chromium's own pixels, to check that the controls show what a player needs to know.
-import { setTimeout as sleep } from "node:timers/promises"
 import { withPage } from "./support/chromium.mjs"
 import { report } from "./support/judge.mjs"
+import { keys, strictTimeKey } from "./support/keys.mjs"
+
+const tabKey = { key: "Tab", code: "Tab", windowsVirtualKeyCode: 9 }
 
 const schemes = {
   "the page's colours": [],
@@ -34,24 +36,9 @@ async function clearlyChangedPixels(...pictures) {
   return a.filter((green, i) => i % 4 === 1 && Math.abs(green - b[i]) > 80).length
 }
 
-await withPage(keepStill, async (page) => {
-  const evaluate = async (expression) =>
-    (await page("Runtime.evaluate", { expression, awaitPromise: true, returnByValue: true }))?.result.value
-  const picture = async () => (await page("Page.captureScreenshot", { optimizeForSpeed: true })).data
+await withPage(keepStill, async ({ send, evaluate, until, count, press }) => {
+  const picture = async () => (await send("Page.captureScreenshot", { optimizeForSpeed: true })).data
   const lookAlike = async (a, b) => !((await evaluate(`(${clearlyChangedPixels})("${a}", "${b}")`)) > 100)
-  const count = (selector) => evaluate(`document.querySelectorAll("${selector}").length`)
-
-  async function until(expression) {
-    const deadline = Date.now() + 60_000
-    while (!(await evaluate(expression))) {
-      if (Date.now() > deadline) throw new Error(`waited too long for ${expression}`)
-      await sleep(100)
-    }
-  }
-
-  async function press(key, code, windowsVirtualKeyCode) {
-    for (const type of ["keyDown", "keyUp"]) await page("Input.dispatchKeyEvent", { type, key, code, windowsVirtualKeyCode })
-  }
 
   async function unseenChoices() {
     const faults = []
@@ -60,7 +47,7 @@ await withPage(keepStill, async (page) => {
       for (let i = (await count(`[name=${group}]`)) - 1; i >= 0; i--) {
         await evaluate(`document.querySelectorAll("[name=${group}]")[${i}].click()`)
         const box = await evaluate(`document.querySelector("footer").getBoundingClientRect().toJSON()`)
-        looks.push((await page("Page.captureScreenshot", { clip: { ...box, scale: 1 } })).data)
+        looks.push((await send("Page.captureScreenshot", { clip: { ...box, scale: 1 } })).data)
       }
       for (const [i, look] of looks.entries()) {
         if (await lookAlike(look, looks.at(i - 1))) faults.push(`the chosen ${group} doesn't show`)
@@ -68,9 +55,9 @@ await withPage(keepStill, async (page) => {
     }
 
     const off = await picture()
-    await press("3", "Digit3")
+    await press(strictTimeKey)
     if (await lookAlike(await picture(), off)) faults.push("strict time doesn't show")
-    await press("3", "Digit3")
+    await press(strictTimeKey)
     return faults
   }
 
@@ -80,7 +67,7 @@ await withPage(keepStill, async (page) => {
     const unfocused = await picture()
     await evaluate(`document.querySelector(".place").focus()`)
     for (let stop = 0; stop < (await count(".place, [type=radio]:checked, [role=switch], button")); stop++) {
-      if (stop > 0) await press("Tab", "Tab", 9)
+      if (stop > 0) await press(tabKey)
       if (await lookAlike(await picture(), unfocused)) faults.push(`the focus doesn't show at stop ${stop}`)
     }
     await evaluate("document.activeElement.blur()")
@@ -89,10 +76,10 @@ await withPage(keepStill, async (page) => {
   }
 
   await until("window.fieldMs > 0")
-  await press("a", "KeyA")
+  await press(keys[0])
   await until(`document.querySelector(".soloist") !== null`)
   for (const [name, features] of Object.entries(schemes)) {
-    await page("Emulation.setEmulatedMedia", { features })
+    await send("Emulation.setEmulatedMedia", { features })
     report(`in ${name}, each choice and the focus show`, [...(await unseenChoices()), ...(await unseenFocus())])
   }
 })

@@ -1,11 +1,10 @@
 #!/usr/bin/env node
 // Touches the page with fingers of a real width, which a page test can't. Each has to work whatever
 // is under its middle, however close something else is.
-import { setTimeout as sleep } from "node:timers/promises"
 import { withPage } from "./support/chromium.mjs"
 import { report } from "./support/judge.mjs"
+import { keys, recordKey, row } from "./support/keys.mjs"
 import { placesIn } from "./support/links.mjs"
-import { keys, row } from "./support/player.mjs"
 
 // This runs in the page. A touch waits for a frame, and those are much quicker if nothing moves.
 function keepStill() {
@@ -34,46 +33,36 @@ function edgesOf(box) {
 const radii = [1, 12, 25]
 const fiveBalls = "AQEAgQfQAAABAfQEA-gIA-gMBdwR9zMw4g"
 
-await withPage(keepStill, async (page) => {
-  const evaluate = async (expression) => (await page("Runtime.evaluate", { expression, returnByValue: true }))?.result.value
+await withPage(keepStill, async ({ send, evaluate, press, resize, untilDrawn, visit }) => {
   const boxes = (selector) => evaluate(`[...document.querySelectorAll("${selector}")].map((it) => it.getBoundingClientRect().toJSON())`)
-  const pressRecord = () => page("Input.dispatchKeyEvent", { type: "keyDown", code: "Digit1" })
-
-  async function until(expression) {
-    const deadline = Date.now() + 60_000
-    while (!(await evaluate(expression))) {
-      if (Date.now() > deadline) throw new Error(`waited too long for ${expression}`)
-      await sleep(50)
-    }
-  }
 
   async function touch({ x, y, radius }) {
-    await page("Input.dispatchTouchEvent", { type: "touchStart", touchPoints: [{ x, y, radiusX: radius, radiusY: radius }] })
-    await page("Input.dispatchTouchEvent", { type: "touchEnd", touchPoints: [] })
+    await send("Input.dispatchTouchEvent", { type: "touchStart", touchPoints: [{ x, y, radiusX: radius, radiusY: radius }] })
+    await send("Input.dispatchTouchEvent", { type: "touchEnd", touchPoints: [] })
   }
 
   async function click({ x, y }) {
-    for (const type of ["mousePressed", "mouseReleased"]) await page("Input.dispatchMouseEvent", { type, x, y, button: "left", clickCount: 1 })
+    for (const type of ["mousePressed", "mouseReleased"]) await send("Input.dispatchMouseEvent", { type, x, y, button: "left", clickCount: 1 })
   }
 
   async function open(width, height, search = "") {
-    await page("Emulation.setDeviceMetricsOverride", { width, height, deviceScaleFactor: 1, mobile: true })
-    await evaluate(`localStorage.clear(), window.isStale = true, location.href = "/${search}"`)
-    await until(`!window.isStale && document.querySelector(".book") !== null`)
+    await resize(width, height, { mobile: true })
+    await evaluate("localStorage.clear()")
+    await visit(`/${search}`)
   }
 
   // Each touch has the place that it should play, and they all go in one first take.
   async function check(name, touches) {
-    await pressRecord()
+    await press(recordKey)
     for (const it of touches) await touch(it)
-    await pressRecord()
+    await press(recordKey)
     const code = await evaluate("Object.values(localStorage)[0] ?? ''")
     const [played, due] = [placesIn(code), touches.map(({ at }) => at)].map((places) => places.map((at) => keys[at].key).join(""))
     report(`${name}: ${touches.length} touches`, played === due ? [] : [`they played ${played}`, `and not     ${due}`])
   }
 
-  await until(`document.querySelector(".book") !== null`)
-  await page("Emulation.setTouchEmulationEnabled", { enabled: true, maxTouchPoints: 5 })
+  await untilDrawn()
+  await send("Emulation.setTouchEmulationEnabled", { enabled: true, maxTouchPoints: 5 })
 
   await open(375, 553)
   await check("K's tag at (67, 168)", [{ x: 67, y: 168, radius: 1, at: 7 }])
@@ -97,11 +86,11 @@ await withPage(keepStill, async (page) => {
   }
 
   // What the book and the choices show after a press on each edge of each control.
-  async function tour(press) {
+  async function tour(work) {
     await open(375, 553, `?book=${fiveBalls}`)
     const shown = []
     for (const [i, point] of (await boxes("button, label")).flatMap(edgesOf).entries()) {
-      await press({ ...point, radius: radii[i % 3] })
+      await work({ ...point, radius: radii[i % 3] })
       shown.push(await evaluate(`[...document.querySelectorAll(".entry, label:has(:checked)")].map((it) => it.textContent).join(", ")`))
     }
     return shown

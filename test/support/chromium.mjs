@@ -6,6 +6,7 @@ import { createServer } from "node:http"
 import { tmpdir } from "node:os"
 import { delimiter, extname, join } from "node:path"
 import { setTimeout as sleep } from "node:timers/promises"
+import { pageOf } from "./page.mjs"
 
 const types = { ".html": "text/html", ".js": "text/javascript", ".css": "text/css" }
 
@@ -50,7 +51,7 @@ async function waitForTurn() {
   }
 }
 
-// Runs `preload` in the page before its own script, and then passes `use` a way to send commands.
+// Runs `preload` in the page before its own script, and then passes `use` the tools of page.mjs.
 export async function withPage(preload, use) {
   if (!chromium) return writeFileSync(process.env.SKIP_FILE, "Chromium wasn't found.")
 
@@ -67,10 +68,10 @@ export async function withPage(preload, use) {
   try {
     const { targetId } = await send("Target.createTarget", { url: "about:blank" })
     const { sessionId } = await send("Target.attachToTarget", { targetId, flatten: true })
-    const page = (method, params) => send(method, params, sessionId)
-    await page("Page.enable")
-    await page("Page.addScriptToEvaluateOnNewDocument", { source: `(${preload})()` })
-    await page("Page.navigate", { url: `http://127.0.0.1:${server.address().port}/` })
+    const page = pageOf((method, params) => send(method, params, sessionId), `http://127.0.0.1:${server.address().port}/`)
+    await page.send("Page.enable")
+    await page.preload(preload)
+    await page.send("Page.navigate", { url: page.home })
     await use(page)
   } finally {
     send("Browser.close")

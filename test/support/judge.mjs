@@ -1,6 +1,6 @@
 // What has to be true of the sound, whatever was played.
 import { blockSize, ceiling, findKnocks, heightOf, humOf, isAtCeiling, lastHum, mixWithout, pitches, recoveryMs } from "./hearing.mjs"
-import { dog, row } from "./player.mjs"
+import { dog, row } from "./keys.mjs"
 
 const audibleHum = 0.008
 

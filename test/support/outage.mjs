@@ -2,7 +2,7 @@
 import { setTimeout as sleep } from "node:timers/promises"
 import { withPage } from "./chromium.mjs"
 import { blockSize, findKnocks } from "./hearing.mjs"
-import { keys } from "./player.mjs"
+import { keys } from "./keys.mjs"
 
 // This runs in the page. After `hold()`, and at first, the mixer can't download and the sound can't
 // resume until `release()`. The field's time moves on by `frameMs` in each frame.
@@ -46,23 +46,12 @@ function meddle() {
 }
 
 export const withOutages = (use) =>
-  withPage(meddle, async (page) => {
-    const evaluate = async (expression) =>
-      (await page("Runtime.evaluate", { expression, awaitPromise: true, returnByValue: true }))?.result.value
-
-    async function until(expression) {
-      const deadline = Date.now() + 60_000
-      while (!(await evaluate(expression))) {
-        if (Date.now() > deadline) throw new Error(`waited too long for ${expression}`)
-        await sleep(20)
-      }
-    }
-
+  withPage(meddle, async ({ send, evaluate, until }) => {
     // A chord's keys go down in one task, however slow the machine.
     async function press(...moves) {
       const events = JSON.stringify(moves.map((move) => ({ ...keys[move], bubbles: true })))
       const expression = `for (const key of ${events}) document.querySelector("main").dispatchEvent(new KeyboardEvent("keydown", key))`
-      await page("Runtime.evaluate", { expression, userGesture: true })
+      await evaluate(expression, { userGesture: true })
     }
 
     // The fingers go down one by one, and lift together.
@@ -71,16 +60,16 @@ export const withOutages = (use) =>
       for (const at of chord) {
         const { x, y, width, height } = await evaluate(`document.querySelector("#place-${at} .surround").getBoundingClientRect().toJSON()`)
         touchPoints.push({ id: at, x: x + width / 2, y: y + height / 2 })
-        await page("Input.dispatchTouchEvent", { type: "touchStart", touchPoints })
+        await send("Input.dispatchTouchEvent", { type: "touchStart", touchPoints })
         await sleep(gapMs)
       }
-      await page("Input.dispatchTouchEvent", { type: "touchEnd", touchPoints: [] })
+      await send("Input.dispatchTouchEvent", { type: "touchEnd", touchPoints: [] })
     }
 
     // This leaves a fresh page waiting for its mixer.
     async function reload() {
       await evaluate("window.isDownloading = false")
-      await page("Page.reload")
+      await send("Page.reload")
       await until("window.isDownloading")
     }
 

@@ -1,17 +1,7 @@
 // Plays the built page in Chromium, and records what it sends to the speakers.
 import { setTimeout as sleep } from "node:timers/promises"
 import { withPage } from "./chromium.mjs"
-
-// A move is the number of a place, or the dog.
-export const dog = 11
-export const row = [0, 1, 2, 3, 4, 5, 6, 7, 8, 9, 10]
-
-export const keys = [
-  ...[..."asdfghjkl"].map((key) => ({ key, code: `Key${key.toUpperCase()}` })),
-  { key: ";", code: "Semicolon" },
-  { key: "'", code: "Quote" },
-  { key: "Escape", code: "Escape" },
-]
+import { keys, row } from "./keys.mjs"
 
 // This runs in the page, before the page's own listeners are added.
 export function eavesdrop() {
@@ -39,36 +29,24 @@ export function eavesdrop() {
 }
 
 export const withPlayer = (use) =>
-  withPage(eavesdrop, async (page) => {
-    const evaluate = async (expression) =>
-      (await page("Runtime.evaluate", { expression, awaitPromise: true, returnByValue: true }))?.result.value
-    const count = (selector) => evaluate(`document.querySelectorAll("${selector}").length`)
-
-    async function until(expression) {
-      const deadline = Date.now() + 60_000
-      while (!(await evaluate(expression))) {
-        if (Date.now() > deadline) throw new Error(`waited too long for ${expression}`)
-        await sleep(100)
-      }
-    }
-
-    await page("Emulation.setDeviceMetricsOverride", { width: 1280, height: 800, deviceScaleFactor: 1, mobile: false })
+  withPage(eavesdrop, async ({ send, evaluate, until, count, resize }) => {
+    await resize(1280, 800)
     await until(`"takeTape" in window`)
     const places = await evaluate(`[...document.querySelectorAll(".surround")]
       .map((place) => place.getBoundingClientRect())
       .map(({ x, y, width, height }) => ({ x: x + width / 2, y: y + height / 2 }))`)
 
-    const key = (move, isDown) => page("Input.dispatchKeyEvent", { type: isDown ? "keyDown" : "keyUp", ...keys[move] })
+    const key = (move, isDown) => send("Input.dispatchKeyEvent", { type: isDown ? "keyDown" : "keyUp", ...keys[move] })
     const finger = (at, isDown) =>
-      page("Input.dispatchTouchEvent", { type: isDown ? "touchStart" : "touchEnd", touchPoints: isDown ? [places[at]] : [] })
+      send("Input.dispatchTouchEvent", { type: isDown ? "touchStart" : "touchEnd", touchPoints: isDown ? [places[at]] : [] })
 
     // A beat is a move or a chord, and is released halfway to the next. A player doesn't wait for the page.
-    async function play(send, beats, gapMs) {
+    async function play(strike, beats, gapMs) {
       const start = performance.now()
       const sent = []
       for (let half = 0; half < 2 * beats.length; half++) {
         await sleep(Math.max(0, start + (half * gapMs) / 2 - performance.now()))
-        for (const move of [beats[half >> 1]].flat()) sent.push(send(move, half % 2 === 0))
+        for (const move of [beats[half >> 1]].flat()) sent.push(strike(move, half % 2 === 0))
       }
       await Promise.all(sent)
       return beats.flat()
@@ -83,15 +61,15 @@ export const withPlayer = (use) =>
       await setPatience(8)
 
       // The last tape left megabytes in the page's heap, and a key mustn't wait while they're collected.
-      await page("HeapProfiler.collectGarbage")
-      await page("Emulation.setCPUThrottlingRate", { rate: slowdown })
+      await send("HeapProfiler.collectGarbage")
+      await send("Emulation.setCPUThrottlingRate", { rate: slowdown })
       await sleep(600)
       await evaluate("takeTape().then(() => {})")
       await sleep(100)
       const moves = await perform()
       await sleep(1000)
       const [sheep, fielders] = await Promise.all([count(".taken"), count(".fielder")])
-      await page("Emulation.setCPUThrottlingRate", { rate: 1 })
+      await send("Emulation.setCPUThrottlingRate", { rate: 1 })
       await setPatience(4)
       return { ...JSON.parse(await evaluate("takeTape().then(JSON.stringify)")), moves, slowdown, hasFlock, sheep, fielders }
     }
