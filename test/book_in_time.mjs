@@ -2,12 +2,13 @@
 // Opens a phrase from a link, and listens to Chromium play it. Every ball has to knock once, in order
 // and on time, with nothing else but the player's own keys.
 import { setTimeout as sleep } from "node:timers/promises"
-import { crc32 } from "node:zlib"
 import { withPage } from "./support/chromium.mjs"
-import { blockSize, findKnocks, humOf } from "./support/hearing.mjs"
-import { harshness, report } from "./support/judge.mjs"
+import { blockSize, findKnocks, humOf, withLeadIn } from "./support/hearing.mjs"
+import { harshness } from "./support/judge.mjs"
 import { keys, playOrStopKey, strictTimeKey } from "./support/keys.mjs"
+import { codeOf } from "./support/links.mjs"
 import { eavesdrop } from "./support/player.mjs"
+import { report } from "./support/report.mjs"
 
 const onTimeMs = 30
 const holdUpMs = 250
@@ -25,14 +26,6 @@ const densestInSteps = { ...densest, isStrict: true, heard: densest.balls.map(([
 // Each ball is 30 ms to one side of its step, and is listened for halfway between the two.
 const offSteps = (ms) => [1, 2, 3, 4, 5, 6, 7].map((step) => [125 * step + (step % 2 ? ms : -ms), (3 * step) % 11])
 const wavering = { lengthMs: 1000, balls: offSteps(30), heard: offSteps(15) }
-
-// In Noon, with the least patience. keepsake.stet has the format.
-function codeOf({ lengthMs, balls, isStrict }) {
-  const pair = (number) => [number >> 8, number & 255]
-  const bytes = Buffer.from([1, 0, 0, isStrict ? 128 : 0, ...pair(lengthMs), ...balls.flatMap(([ms, at], i) => [...pair(ms), 2 * at + (i === 0)])])
-  const check = crc32(bytes)
-  return Buffer.from([...bytes, ...pair(check >>> 16), ...pair(check & 65535)]).toString("base64url")
-}
 
 // When each ball is due, for a book that starts at `top` and stands still for each of `stills`.
 function schedule({ lengthMs, balls, heard = balls }, top, end, stills) {
@@ -55,10 +48,6 @@ function noteHoldUps(holdUpMs) {
     tick()
     requestAnimationFrame(frame)
   })
-}
-
-function stayBusy(ms) {
-  for (const end = Date.now() + ms; Date.now() < end; );
 }
 
 async function hide(ms) {
@@ -92,9 +81,8 @@ await withPage(eavesdrop, async ({ send, evaluate, until, press, resize }) => {
     await send("Emulation.setCPUThrottlingRate", { rate: 1 })
     await sleep(400)
 
-    const { left, right, times, rate, received } = JSON.parse(await evaluate("takeTape().then(JSON.stringify)"))
-    const leadIn = Array(blockSize).fill(0)
-    const tape = { left: leadIn.concat(left), right: leadIn.concat(right), times: [0, ...times], rate }
+    const { received, ...recorded } = JSON.parse(await evaluate("takeTape().then(JSON.stringify)"))
+    const tape = withLeadIn(recorded)
     const [top, end] = [received[0], received.at(-1)]
     const stills = (await evaluate("stills")).filter(([from]) => from > top)
     const thrown = places.map((move, i) => ({ move, time: received[i + 1] }))
@@ -113,7 +101,7 @@ await withPage(eavesdrop, async ({ send, evaluate, until, press, resize }) => {
     ])
   }
 
-  const inFrame = (work) => evaluate(`new Promise(requestAnimationFrame).then(() => void (${stayBusy})(${work}))`)
+  const busyFrame = (ms) => evaluate(`new Promise(requestAnimationFrame).then(() => stayBusy(${ms}))`)
 
   await resize(1280, 800)
   await until(`"takeTape" in window`)
@@ -124,7 +112,7 @@ await withPage(eavesdrop, async ({ send, evaluate, until, press, resize }) => {
   await check("slowed four times", run, { slowdown: 4, limitMs: 50 }, () => sleep(3000))
 
   await check("on a busy page", run, {}, async () => {
-    for (let i = 0; i < 12; i++) await inFrame(120)
+    for (let i = 0; i < 12; i++) await busyFrame(120)
   })
 
   await check("in strict time", ragged, {}, () => sleep(2700))
@@ -151,13 +139,13 @@ await withPage(eavesdrop, async ({ send, evaluate, until, press, resize }) => {
   }
   await check("to a sheep", sparse, { otherFaults: wrongHum }, async () => {
     await sleep(4250)
-    await inFrame(350)
+    await busyFrame(350)
   })
 
   // One ball falls inside the hold-up's first quarter of a second, and the next well outside it.
   await check("through a hold-up", tune, {}, async () => {
     await sleep(330)
-    await inFrame(1000)
+    await busyFrame(1000)
     await sleep(1100)
   })
 

@@ -2,14 +2,16 @@
 // Once the page has received a move, its sound may need nothing more from the page's thread. This
 // draws keys, touches and calls of the dog at any pace, and keeps that thread busy between them and
 // afterward. So sound that waits for a reply, a timer or a frame is late, even on a fast machine.
-import { faultsOf, report } from "./support/judge.mjs"
+import { diceOf, seedsOr } from "./support/dice.mjs"
+import { faultsOf } from "./support/judge.mjs"
 import { dog, keys, row } from "./support/keys.mjs"
 import { withPlayer } from "./support/player.mjs"
+import { report } from "./support/report.mjs"
 
-const seeds = process.argv.length > 2 ? process.argv.slice(2).map(Number) : [1, 2, 3, 4]
+const seeds = seedsOr([1, 2, 3, 4])
 
 function drawSteps(seed) {
-  const below = (limit) => Math.floor((limit * (seed = (Math.imul(seed, 747796405) + 2891336453) >>> 0)) / 2 ** 32)
+  const below = diceOf(seed)
   let move = below(row.length)
   return Array.from({ length: 16 }, () => {
     if (below(4) > 0) move = below(keys.length)
@@ -19,10 +21,6 @@ function drawSteps(seed) {
 
 // This runs in the page, as a single task.
 async function perform(steps) {
-  function stayBusy(ms) {
-    for (const end = performance.now() + ms; performance.now() < end; );
-  }
-
   for (const { target, key, gapMs } of steps) {
     const element = document.querySelector(target)
     received.push(Date.now())

@@ -2,11 +2,12 @@
 // Knocks that can't be heard when they're played mustn't be saved up, to land in one thud. This draws
 // play for each way that the sound can be held up. Only the chord that wakes the sound may wait for it.
 import { setTimeout as sleep } from "node:timers/promises"
-import { report } from "./support/judge.mjs"
+import { diceOf, seedsOr } from "./support/dice.mjs"
 import { keys, row } from "./support/keys.mjs"
 import { withOutages } from "./support/outage.mjs"
+import { report } from "./support/report.mjs"
 
-const seeds = process.argv.length > 2 ? process.argv.slice(2).map(Number) : [1, 2]
+const seeds = seedsOr([1, 2])
 
 await withOutages(async ({ evaluate, until, press, touch, reload, listen, faultsUnlessHeard }) => {
   for (const at of row) await press(at)
@@ -80,8 +81,7 @@ await withOutages(async ({ evaluate, until, press, touch, reload, listen, faults
   }
 
   for (const seed of seeds) {
-    let state = seed
-    const below = (limit) => Math.floor((limit * (state = (Math.imul(state, 747796405) + 2891336453) >>> 0)) / 2 ** 32)
+    const below = diceOf(seed)
     const drawChord = () => Array.from({ length: 1 + below(3) }, () => below(row.length))
     async function play() {
       for (let moves = 2 + below(12); moves > 0; moves--) await press(below(keys.length))

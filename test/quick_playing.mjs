@@ -1,8 +1,9 @@
 #!/usr/bin/env node
 // Runs and chords, played with real key and touch events, at full speed and on a slowed processor.
-import { faultsOf, report } from "./support/judge.mjs"
+import { faultsOf } from "./support/judge.mjs"
 import { dog, row } from "./support/keys.mjs"
 import { withPlayer } from "./support/player.mjs"
+import { report } from "./support/report.mjs"
 
 const twelveASecond = 1000 / 12
 const flock = { hasFlock: true }

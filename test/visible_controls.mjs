@@ -1,8 +1,8 @@
 #!/usr/bin/env node
 // Looks at Chromium's own pixels, to check that the controls show what a player needs to know.
 import { withPage } from "./support/chromium.mjs"
-import { report } from "./support/judge.mjs"
 import { keys, strictTimeKey } from "./support/keys.mjs"
+import { report } from "./support/report.mjs"
 
 const tabKey = { key: "Tab", code: "Tab", windowsVirtualKeyCode: 9 }
 
@@ -14,9 +14,7 @@ const schemes = {
 
 // This runs in the page. Nothing is animated, and the field's time stops at the umpire's first solo.
 function keepStill() {
-  const sheet = new CSSStyleSheet()
-  sheet.replaceSync("* { animation: none !important; transition: none !important }")
-  document.adoptedStyleSheets = [sheet]
+  stillAnimations()
 
   const nextFrame = requestAnimationFrame
   window.fieldMs = 0

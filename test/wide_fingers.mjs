@@ -2,15 +2,13 @@
 // Touches the page with fingers of a real width, which a page test can't. Each has to work whatever
 // is under its middle, however close something else is.
 import { withPage } from "./support/chromium.mjs"
-import { report } from "./support/judge.mjs"
 import { keys, recordKey, row } from "./support/keys.mjs"
 import { placesIn } from "./support/links.mjs"
+import { report } from "./support/report.mjs"
 
 // This runs in the page. A touch waits for a frame, and those are much quicker if nothing moves.
 function keepStill() {
-  const sheet = new CSSStyleSheet()
-  sheet.replaceSync("* { animation: none !important; transition: none !important }")
-  document.adoptedStyleSheets = [sheet]
+  stillAnimations()
   window.requestAnimationFrame = () => 0
 }
 

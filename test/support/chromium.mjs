@@ -6,6 +6,7 @@ import { createServer } from "node:http"
 import { tmpdir } from "node:os"
 import { delimiter, extname, join } from "node:path"
 import { setTimeout as sleep } from "node:timers/promises"
+import { addTools } from "./in_page.mjs"
 import { pageOf } from "./page.mjs"
 
 const types = { ".html": "text/html", ".js": "text/javascript", ".css": "text/css" }
@@ -70,6 +71,7 @@ export async function withPage(preload, use) {
     const { sessionId } = await send("Target.attachToTarget", { targetId, flatten: true })
     const page = pageOf((method, params) => send(method, params, sessionId), `http://127.0.0.1:${server.address().port}/`)
     await page.send("Page.enable")
+    await page.preload(addTools)
     await page.preload(preload)
     await page.send("Page.navigate", { url: page.home })
     await use(page)

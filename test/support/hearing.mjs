@@ -26,6 +26,12 @@ function knockOf(at, rate) {
   return panOf(at).map((share) => wave.map((sample) => share * sample))
 }
 
+// findKnocks can't look in a tape's first block, so this puts a silent one ahead of it.
+export function withLeadIn({ left, right, times, rate }) {
+  const leadIn = Array(blockSize).fill(0)
+  return { left: leadIn.concat(left), right: leadIn.concat(right), times: [0, ...times], rate }
+}
+
 // The fourth difference. It all but removes a hum, and leaves the corner where a knock starts.
 const edge = (wave, i) => wave[i] - 4 * wave[i - 1] + 6 * wave[i - 2] - 4 * wave[i - 3] + wave[i - 4]
 

@@ -4,12 +4,6 @@ import { dog, row } from "./keys.mjs"
 
 const audibleHum = 0.008
 
-export function report(name, faults) {
-  console.log(`${faults.length ? "FAILED" : "ok"}: ${name}`)
-  for (const fault of new Set(faults)) console.log(`  ${fault}`)
-  if (faults.length) process.exitCode = 1
-}
-
 export function faultsOf(tape) {
   if (tape.received.length !== tape.moves.length) return [`the page received ${tape.received.length} of ${tape.moves.length} moves`]
   const moves = tape.moves.map((move, i) => ({ move, time: tape.received[i] }))

@@ -1,7 +1,7 @@
 // Plays the built page in a Chromium whose sound can be held up, and records all that comes out.
 import { setTimeout as sleep } from "node:timers/promises"
 import { withPage } from "./chromium.mjs"
-import { blockSize, findKnocks } from "./hearing.mjs"
+import { findKnocks, withLeadIn } from "./hearing.mjs"
 import { keys } from "./keys.mjs"
 
 // This runs in the page. After `hold()`, and at first, the mixer can't download and the sound can't
@@ -81,9 +81,7 @@ export const withOutages = (use) =>
     // The page should have sounded these knocks since it was loaded, in this order, and no others.
     async function faultsUnlessHeard(due) {
       await listen()
-      const { left, right, times, rate } = JSON.parse(await evaluate("takeTape()"))
-      const leadIn = Array(blockSize).fill(0)
-      const tape = { left: leadIn.concat(left), right: leadIn.concat(right), times: [0, ...times], rate }
+      const tape = withLeadIn(JSON.parse(await evaluate("takeTape()")))
       const { starts, strays } = findKnocks(tape, due.map((move) => ({ move, time: 0 })))
       return [
         ...(starts.length < due.length ? [`only ${starts.length} of ${due.length} knocks were heard`] : []),
