@@ -1,8 +1,8 @@
 import sim { always }
 import test_tabs { BrowserTab, css, open_tab, role, wait }
 import ./keepsake { forged }
-import ./overhearing { FakeSpeaker, droning, knocks }
-import ./scoring { book_says, home_row }
+import ./helpers/overhearing { FakeSpeaker, droning, knocks }
+import ./helpers/playing { book_says, home_row }
 
 with test_tabs, Speaker = FakeSpeaker {}
 

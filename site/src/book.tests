@@ -1,6 +1,6 @@
 import test_tabs { css, wait }
-import ./overhearing { FakeSpeaker, droning, knocks }
-import ./scoring {
+import ./helpers/overhearing { FakeSpeaker, droning, knocks }
+import ./helpers/playing {
   Player, book_holds, book_says, fresh_page, home_row, keys_of, knocked_by, record_phrase,
 }
 import ./speaker { Speaker }

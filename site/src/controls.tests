@@ -1,5 +1,5 @@
 import test_tabs { BrowserTab, css, open_tab, role, wait }
-import ./overhearing { FakeSpeaker, droning, knocks, last_cue }
+import ./helpers/overhearing { FakeSpeaker, droning, knocks, last_cue }
 import ./speaker { Speaker }
 
 with test_tabs, Speaker = FakeSpeaker {}

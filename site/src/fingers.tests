@@ -1,7 +1,7 @@
 import test_tabs { BrowserTab, css, open_blank_tab, role, wait }
 import ./keepsake { forged }
-import ./overhearing { FakeSpeaker, knocks }
-import ./scoring { book_holds, book_says, keys_of }
+import ./helpers/overhearing { FakeSpeaker, knocks }
+import ./helpers/playing { book_holds, book_says, keys_of }
 import ./speaker { Speaker }
 
 with test_tabs, Speaker = FakeSpeaker {}

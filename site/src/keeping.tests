@@ -1,7 +1,7 @@
 import test_tabs { BrowserTab, css, open_blank_tab, open_tab, role, wait }
 import ./keepsake { five_balls, forged, refused_codes }
-import ./overhearing { FakeSpeaker, droning, knocks }
-import ./scoring { Player, book_holds, book_says, fresh_page, knocked_by, record_phrase }
+import ./helpers/overhearing { FakeSpeaker, droning, knocks }
+import ./helpers/playing { Player, book_holds, book_says, fresh_page, knocked_by, record_phrase }
 import ./speaker { Speaker }
 
 with test_tabs, Speaker = FakeSpeaker {}

@@ -1,17 +1,6 @@
+import ./models/step_search { step_by_search }
+
 fn strict_time(ms: Beat, length_ms: Length) -> Int { time_of(Ball { ms, at: 0 }, length_ms, true) }
-
-// The ticket's words: halve the round, try every step, and let the later one win a tie. Halving is
-// exact in floating point.
-pub fn step_by_search(ms: Int, length_ms: Int) -> Int {
-  var step_ms = F64(length_ms), best = 0.0, next = 0.0
-  while step_ms > 200.0 { step_ms /= 2.0 }
-  while next <= F64(length_ms) {
-    if (next - F64(ms)).abs() <= (best - F64(ms)).abs() { best = next }
-    next += step_ms
-  }
-
-  (best.floor().to_int() else panic("a step is in the round")) % length_ms
-}
 
 test "a round is halved until a step is no longer than 200 ms" {
   for (length_ms, count) in [(1_000, 8), (2_000, 16), (3_200, 16), (3_201, 32), (30_000, 256)] {

@@ -1,4 +1,4 @@
-import ./listening { rate }
+import ./helpers/listening { rate }
 
 const frame_count = 16
 

@@ -1,4 +1,4 @@
-import ./listening { between, peak, rate, strength_at }
+import ./helpers/listening { between, peak, rate, strength_at }
 
 test "a knock is immediate, in tune and dry" {
   hertz = each(196.0, 392.0, 784.0)

@@ -1,5 +1,5 @@
-import ./listening { between, peak, rate, rms, strength_at }
-import ./recording { device_rates, record_take }
+import ./helpers/listening { between, peak, rate, rms, strength_at }
+import ./helpers/recording { device_rates, record_take }
 
 // Gives what each ear hears after a cue.
 fn record_ears(edit mixer: Mixer, cue: Cue, ms: Int) -> (List<F64>, List<F64>) {

@@ -3,7 +3,7 @@ import ../field { Position }
 import ../innings { Part }
 import ../tuning { Tuning }
 import ./mixer { Cue, Mixer, silence }
-import ./recording { Tape, record_take }
+import ./helpers/recording { Tape, record_take }
 
 const rate = 48_000.0
 

@@ -1,4 +1,4 @@
-import ./listening { between, peak, rate, rms, strength_at }
+import ./helpers/listening { between, peak, rate, rms, strength_at }
 
 fn record(edit voice: Voice, part: Part, hertz: F64, ms: Int) -> List<F64> {
   var sound = List<F64>()

@@ -4,7 +4,7 @@ import ../session { Choices, Session }
 import ../tuning { Tuning }
 import ../umpire { Habit }
 import ./mixer { Mixer }
-import ./recording { Tape, block_frames, blocks_in_take, device_rates }
+import ./helpers/recording { Tape, block_frames, blocks_in_take, device_rates }
 
 type Performance { session: Session, mixer: Mixer, rate: F64, ms: F64 = 0.0 }
 

@@ -1,4 +1,4 @@
-// Lets a page test play by the clock, as the scorebook's cases do.
+// Lets a page test play by the clock, and read the book.
 import test_tabs { BrowserTab, css, open_tab, wait }
 import ./overhearing { knocks }
 

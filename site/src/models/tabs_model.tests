@@ -1,10 +1,11 @@
-// Works several tabs of one browser in any order, and holds what's saved to the ticket's words.
+// Works several tabs of one browser in any order, and holds what's saved to a model of "Saving and
+// sharing" in README.md.
 import random
 import test_tabs { BrowserTab, open_tab, role }
-import ./keepsake { Keepsake, forged }
-import ./overhearing { FakeSpeaker }
-import ./scoring { book_holds, home_row }
-import ./speaker { Speaker }
+import ../keepsake { Keepsake, forged }
+import ../helpers/overhearing { FakeSpeaker }
+import ../helpers/playing { book_holds, home_row }
+import ../speaker { Speaker }
 
 with test_tabs, Speaker = FakeSpeaker {}
 

@@ -1,8 +1,8 @@
 // Plays a session a millisecond at a time, with strict time switched at any moment, and holds what
-// it bowls to the ticket's words.
-import ./phrase { Ball, Length, Phrase }
-import ./session { Choices, Move, Session }
-import ./steps { step_by_search }
+// it bowls to "Strict time" in README.md.
+import ../phrase { Ball, Length, Phrase }
+import ../session { Choices, Move, Session }
+import ./step_search { step_by_search }
 
 // Short waits put several switches and throws inside one step.
 type Step = switch | wait(ms: u8) | linger | near_top(ms: u8) | throw | record | rub_out | restart

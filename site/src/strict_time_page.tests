@@ -1,8 +1,9 @@
+// Strict time on the page: its switch, its marks, and when the book's balls knock.
 import test_tabs { BrowserTab, css, open_tab, role, wait }
 import ./keeping { address_of, visitor }
 import ./keepsake { forged }
-import ./overhearing { FakeSpeaker, droning, knocks }
-import ./scoring { Player, book_holds, book_says, fresh_page, home_row, knocked_by }
+import ./helpers/overhearing { FakeSpeaker, droning, knocks }
+import ./helpers/playing { Player, book_holds, book_says, fresh_page, home_row, knocked_by }
 import ./speaker { Speaker }
 
 with test_tabs, Speaker = FakeSpeaker {}

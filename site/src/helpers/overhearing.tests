@@ -1,7 +1,7 @@
 // Lets a page test hear what the page sends to its speaker.
-import ./forecast { Forecast }
-import ./speaker { Speaker }
-import ./synth/mixer { Cue }
+import ../forecast { Forecast }
+import ../speaker { Speaker }
+import ../synth/mixer { Cue }
 
 pub data FakeSpeaker { is_working: Bool = true }
 

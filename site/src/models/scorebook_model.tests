@@ -1,8 +1,8 @@
-// Compares any use of the scorebook with a model of the ticket's words, a tenth of a second at a
-// time.
-import ./field { Position }
-import ./scorebook { Button, Status }
-import ./session { Choices, Move, Session }
+// Compares any use of the scorebook with a model of "The scorebook" in README.md, a tenth of a
+// second at a time.
+import ../field { Position }
+import ../scorebook { Button, Status }
+import ../session { Choices, Move, Session }
 
 type Step = throw_to(Position) | wait(tenths: u8) | call_dog | press(Button) | record | flurry
 

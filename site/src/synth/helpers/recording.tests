@@ -1,6 +1,6 @@
 // Records a mixer as a device would run it, in blocks of 128 frames at the device's own rate.
 import ./listening
-import ./mixer { Mixer }
+import ../mixer { Mixer }
 import ./spectrum { Spectrum }
 
 // A headset on a call, the two usual rates, and a studio's.
