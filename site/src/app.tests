@@ -1,8 +1,8 @@
 import sim { always }
 import test_tabs { BrowserTab, css, open_tab, role, wait }
-import ./keepsake { forged }
+import ./helpers/links { code_of, link_to }
 import ./helpers/overhearing { FakeSpeaker, droning, knocks }
-import ./helpers/playing { book_says, home_row }
+import ./helpers/playing { book_says, home_row, strict_time }
 
 with test_tabs, Speaker = FakeSpeaker {}
 
@@ -30,11 +30,11 @@ test "a key that's held knocks once, and the browser keeps its shortcuts" {
 }
 
 test "the book's keys do nothing with Ctrl, Alt or Meta held" {
-  tab = open_tab("/?book={forged(2_000, [(0, 1)])}")
+  tab = open_tab(link_to(2_000, "a0"))
   for modifier in ["ctrl", "alt", "meta"] {
     for key in ["1", "2", "3"] {
       tab.press("{modifier}+{key}")
-      expect book_says(tab) == "Stopped." and not tab.is_checked(role(:switch, "Strict time"))
+      expect book_says(tab) == "Stopped." and not tab.is_checked(strict_time)
       expect knocks() == []
     }
   }
@@ -346,7 +346,7 @@ test "no message moves the green" {
   cloth = tab.bounding_box(css(".cloth"))
 
   // The longest of the book's words come when it's full.
-  full = forged(30_000, List.filled(128, (u16(0), u8(1))))
+  full = code_of(30_000, List.filled(128, "a0"))
   for (address, keys) in [("/", "1 a 1 2"), ("/?book={full}", "1 3"), ("/?book=x", "a")] {
     tab.visit(address)
     tab.set_storage_full(true)

@@ -1,21 +1,19 @@
-import test_tabs { BrowserTab, css, open_blank_tab, role, wait }
-import ./keepsake { forged }
+import test_tabs { BrowserTab, css, open_blank_tab, wait }
+import ./helpers/links { code_of, save_code }
 import ./helpers/overhearing { FakeSpeaker, knocks }
-import ./helpers/playing { book_holds, book_says, keys_of }
+import ./helpers/playing { book_holds, book_says, keys_of, strict_time }
 import ./speaker { Speaker }
 
 with test_tabs, Speaker = FakeSpeaker {}
 
-const strict_time = role(:switch, "Strict time")
-
 // The round is so long that no ball knocks during a test.
-const two_takes = forged(30_000, [(28_000, 1), (29_000, 3)])
-const full_book = forged(30_000, List.filled(128, (u16(29_000), u8(1))))
+const two_takes = code_of(30_000, ["a28000", "s29000"])
+const full_book = code_of(30_000, List.filled(128, "a29000"))
 
 fn phone(address: Str = "/", book: Str? = two_takes, browser: Str = "phone") -> BrowserTab {
   tab = open_blank_tab(browser: browser)
   tab.add_touch_screen()
-  if book is some(code) { tab.store(:local, "scorebook", code) }
+  if book is some(code) { save_code(tab, code) }
   tab.visit(address)
   tab.set_frame_rate(4)
   tab.resize(375, 553)

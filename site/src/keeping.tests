@@ -1,5 +1,7 @@
 import test_tabs { BrowserTab, css, open_blank_tab, open_tab, role, wait }
-import ./keepsake { five_balls, forged, refused_codes }
+import ./helpers/links {
+  address_of, five_balls, link_to, refused_codes, save_code, saved_code, visitor, visitors_book,
+}
 import ./helpers/overhearing { FakeSpeaker, droning, knocks }
 import ./helpers/playing { Player, book_holds, book_says, fresh_page, knocked_by, record_phrase }
 import ./speaker { Speaker }
@@ -7,19 +9,8 @@ import ./speaker { Speaker }
 with test_tabs, Speaker = FakeSpeaker {}
 
 const shared = "/?book={five_balls}"
-const one_ball = forged(1_000, [(0, 15)], start: [1, 2, 2, 2])
-
-// A browser whose own book has one ball.
-pub fn visitor(address: Str) -> BrowserTab {
-  tab = open_blank_tab(browser: "visitor")
-  tab.store(:local, storage_key, one_ball)
-  tab.visit(address)
-  tab
-}
 
 fn chosen(tab: BrowserTab) -> Text { tab.texts(css("label:has(:checked)")).join(", ") }
-
-pub fn address_of(url: Str) -> Text { "/?" + (url.cut('?').1 else panic("no query")) }
 
 fn record_one(tab: BrowserTab, key: Str) {
   for step in ["1", key, "2"] { tab.press(step) }
@@ -91,7 +82,7 @@ test "a link that's broken or beyond the limits gives a notice, and the visitor'
   expect tab.is_visible("That link is broken, so this is your own book.")
   expect book_holds(tab) == "1 ball in 1.0 s" and chosen(tab) == "Evensong, 20 s, Plays on"
   tab.press("d")
-  expect knocks() == [2] and tab.stored(:local, storage_key) == one_ball
+  expect knocks() == [2] and saved_code(tab) == visitors_book
 
   record_one(tab, "f")
   tab.reload()
@@ -197,12 +188,12 @@ test "a change to a link's phrase outlasts a reload, even if it can't be saved" 
   tab.set_storage_full(true)
   record_one(tab, "s")
   tab.reload()
-  expect book_holds(tab) == "6 balls in 2.0 s" and tab.stored(:local, storage_key) == one_ball
+  expect book_holds(tab) == "6 balls in 2.0 s" and saved_code(tab) == visitors_book
 }
 
 test "a saved book that can't be read is reported" {
   tab = open_blank_tab()
-  tab.store(:local, storage_key, "moth-eaten")
+  save_code(tab, "moth-eaten")
   tab.visit("/")
   expect tab.is_visible("Your saved book couldn't be read.")
   expect book_says(tab) == "Empty. Record a phrase."
@@ -222,11 +213,11 @@ test "a tab that has emptied the book won't save over a phrase that another has 
 }
 
 test "a link's changed phrase stays in the address until there's room to save it" {
-  tab = visitor("/?book={forged(2_000, [(0, 1), (500, 4)])}")
+  tab = visitor(link_to(2_000, "a0 d500"))
   tab.set_storage_full(true)
   record_one(tab, "s")
   expect tab.has_text(role(:alert), "wouldn't save")
-  expect tab.stored(:local, storage_key) == one_ball
+  expect saved_code(tab) == visitors_book
   elsewhere = open_tab(tab.address(), browser: "other")
   expect book_holds(elsewhere) == "3 balls in 2.0 s" and first_second_of(elsewhere) == "asd"
 

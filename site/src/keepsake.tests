@@ -1,29 +1,7 @@
-// Both takes of the ticket's third case, in Drizzle. The code was worked out apart from this
-// module, and people's links rely on it.
-pub const five_balls = "AQEAAQfQAAABAfQEA-gIA-gMBdwRWVjWYw"
+import ./helpers/links { five_balls, forged, refused_codes }
+
+// The same book as five_balls, with strict time on.
 const five_strict_balls = "AQEAgQfQAAABAfQEA-gIA-gMBdwR9zMw4g"
-
-// A code with a true checksum, whatever else is wrong with it.
-pub fn forged(length_ms: u16, balls: [(u16, u8)], start: [u8] = [1, 0, 0, 0]) -> Text {
-  var bytes: List<u8> = start
-  bytes.put_be16(length_ms)
-  for (ms, mark) in balls {
-    bytes.put_be16(ms)
-    bytes.push(mark)
-  }
-
-  sealed(bytes)
-}
-
-// The ticket's last case.
-pub fn refused_codes() -> List<Text> {
-  [
-    five_balls[..five_balls.size - 1],
-    forged(2_000, List.filled(129, (u16(0), u8(1)))),
-    forged(2_000, [(0, 1), (500, 22)]),
-    forged(31_000, [(0, 1)]),
-  ]
-}
 
 test "a code that has been given out still means the same" {
   balls: List<Ball> = [
@@ -39,6 +17,21 @@ test "a code that has been given out still means the same" {
 
   strict = Keepsake { ..kept, choices: Choices { ..choices, is_strict: true } }
   expect strict.code() == five_strict_balls and Keepsake.from_code(five_strict_balls) == strict
+}
+
+test "each choice keeps its byte, and each place its mark" {
+  (start, choices) = each(
+    ([1, 0, 0, 0], Choices { tuning: :noon, patience: :peckish, habit: :conducts }),
+    ([1, 1, 1, 1], Choices { tuning: :drizzle, patience: :polite, habit: :counts_sheep }),
+    ([1, 2, 2, 2], Choices { tuning: :evensong, patience: :saintly, habit: :plays_on }),
+    (
+      [1, 2, 2, 130],
+      Choices { tuning: :evensong, patience: :saintly, habit: :plays_on, is_strict: true },
+    ),
+  )
+  code = forged(1_000, [(0, 15), (0, 19), (0, 21)], start: start.map(byte => u8(byte)))
+  balls = [7, 9, 10].map(at => Ball { ms: 0, at, begins_take: true })
+  expect Keepsake.from_code(code) == Keepsake { phrase: Phrase(1_000, balls), choices }
 }
 
 test "any book comes back from its code" (length_ms: Length, drawn: List<Ball>, choices: Choices) {

@@ -1,27 +1,16 @@
 // Strict time on the page: its switch, its marks, and when the book's balls knock.
-import test_tabs { BrowserTab, css, open_tab, role, wait }
-import ./keeping { address_of, visitor }
-import ./keepsake { forged }
+import test_tabs { BrowserTab, css, open_tab, wait }
+import ./helpers/links { address_of, link_to, visitor }
 import ./helpers/overhearing { FakeSpeaker, droning, knocks }
-import ./helpers/playing { Player, book_holds, book_says, fresh_page, home_row, knocked_by }
+import ./helpers/playing {
+  Player, book_holds, book_says, fresh_page, home_row, knocked_by, record_phrase, strict_time,
+}
 import ./speaker { Speaker }
 
 with test_tabs, Speaker = FakeSpeaker {}
 
-const strict_time = role(:switch, "Strict time")
 const as_played = "a0 d470 g980 j1030"
 const in_steps = "a0 d500 g1000 j1000"
-
-// It's left going round, at its top.
-fn record_ragged_phrase(tab: BrowserTab) -> Player {
-  tab.click("Record")
-  player = Player(tab)
-  for (ms, key) in [(0, "a"), (470, "d"), (980, "g"), (1_030, "j"), (2_000, "1")] {
-    player.press_at(ms, key)
-  }
-
-  player
-}
 
 // Each knock in the `ms` after a press, with the millisecond that the page made it for.
 fn timed_knocks(ms: Int, press: fn()) -> Text {
@@ -63,7 +52,7 @@ fn marks(tab: BrowserTab) -> Text {
 test "strict time straightens a phrase and its marks, and switching off gives it back" {
   set_time_limit(3m)
   tab = fresh_page()
-  _ = record_ragged_phrase(tab)
+  _ = record_phrase(tab, notes: as_played)
   tab.click("Stop")
   expect not tab.is_checked(strict_time) and tab.texts(css(".strict .state")) == ["Off"]
   expect knocked_by(() => tab.click(strict_time)) == "" and book_says(tab) == "Stopped."
@@ -84,7 +73,7 @@ test "the steps depend on the round's length" {
     (1_000, 190, 250),
     (30_000, 10_000, 9_960),
   )
-  tab = open_tab("/?book={forged(u16(length_ms), [(u16(thrown_ms), 1)])}")
+  tab = open_tab(link_to(length_ms, "a{thrown_ms}"))
   tab.set_frame_rate(10)
   tab.press("3")
   expect played(tab, thrown_ms + 300) == "a{step_ms}"
@@ -92,7 +81,7 @@ test "the steps depend on the round's length" {
 
 test "a ball at the very end of the round knocks at its top" {
   set_time_limit(3m)
-  tab = open_tab("/?book={forged(2_000, [(0, 1), (1_950, 2)])}")
+  tab = open_tab(link_to(2_000, "a0 s1950"))
   tab.press("3")
   expect played(tab, 4_100) == "a0 s0 a2000 s2000 a4000 s4000" and marks(tab) == "0% 0%"
 }
@@ -100,7 +89,7 @@ test "a ball at the very end of the round knocks at its top" {
 test "the book keeps its place when it's switched, and a held key switches once" {
   set_time_limit(3m)
   tab = fresh_page()
-  player = record_ragged_phrase(tab)
+  player = record_phrase(tab, notes: as_played)
   player.wait_until(3_500)
   expect timed_knocks(2_200, () => tab.key_down("3")) == "a500 d1000 g1500 j1500"
   tab.key_repeat("3")
@@ -113,7 +102,7 @@ test "a live throw knocks at once, and a written one repeats at its step" {
   set_time_limit(3m)
   tab = fresh_page()
   tab.press("3")
-  player = record_ragged_phrase(tab)
+  player = record_phrase(tab, notes: as_played)
   player.wait_until(2_310)
   expect knocked_by(() => tab.press("k")) == "k"
   player.press_at(3_200, "1")
@@ -130,7 +119,7 @@ test "a live throw knocks at once, and a written one repeats at its step" {
 
 test "a throw just ahead of the top is its own turn there, and Play bowls it at once" {
   set_time_limit(3m)
-  tab = open_tab("/?book={forged(2_000, [(1_000, 1)])}")
+  tab = open_tab(link_to(2_000, "a1000"))
   tab.press("3")
   heard = timed_knocks(6_500, () => {
     player = Player(tab)
@@ -146,7 +135,7 @@ test "a throw just ahead of the top is its own turn there, and Play bowls it at 
 
 test "a throw that took its turn at the top isn't bowled in that round, even after a switch" {
   set_time_limit(3m)
-  tab = open_tab("/?book={forged(2_000, [(1_000, 1)])}")
+  tab = open_tab(link_to(2_000, "a1000"))
   tab.press("3")
   heard = timed_knocks(6_500, () => {
     player = Player(tab)
@@ -187,7 +176,7 @@ test "a switch leaves a take as it is, and a first take's marks wait for its len
 test "the dog leaves the switch alone, and a reload and a link keep it" {
   set_time_limit(3m)
   tab = fresh_page()
-  _ = record_ragged_phrase(tab)
+  _ = record_phrase(tab, notes: as_played)
   tab.click(strict_time)
   tab.click("Call the dog")
   expect tab.is_checked(strict_time)

@@ -1,8 +1,9 @@
 // Lets a page test play by the clock, and read the book.
-import test_tabs { BrowserTab, css, open_tab, wait }
+import test_tabs { BrowserTab, css, open_tab, role, wait }
 import ./overhearing { knocks }
 
 pub const home_row = ["a", "s", "d", "f", "g", "h", "j", "k", "l", ";", "'"]
+pub const strict_time = role(:switch, "Strict time")
 
 // Times are in milliseconds from the first throw.
 pub type Player { pub readonly tab: BrowserTab, began: MonotonicTime }
@@ -47,13 +48,18 @@ pub fn fresh_page() -> BrowserTab {
   tab
 }
 
-// A at 0, D at 0.5 s, and G and J at 1 s, in a round of 2 s that has just begun.
-pub fn record_phrase(tab: BrowserTab) -> Player {
+// Reads "a0 d500" as each note's key and time.
+pub fn notes_in(notes: Str) -> List<(Str, Int)> {
+  notes.words()
+    .list()
+    .map(note => (note[..1], note[1..].to_int() else panic("a note needs a time")))
+}
+
+// Records a round of 2 s, and leaves it going round, at its top.
+pub fn record_phrase(tab: BrowserTab, notes: Str = "a0 d500 g1000 j1000") -> Player {
   tab.click("Record")
   player = Player(tab)
-  for (ms, key) in [(0, "a"), (500, "d"), (1_000, "g"), (1_000, "j"), (2_000, "1")] {
-    player.press_at(ms, key)
-  }
-
+  for (key, ms) in notes_in(notes) { player.press_at(ms, key) }
+  player.press_at(2_000, "1")
   player
 }

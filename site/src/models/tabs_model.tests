@@ -2,9 +2,11 @@
 // sharing" in README.md.
 import random
 import test_tabs { BrowserTab, open_tab, role }
-import ../keepsake { Keepsake, forged }
+import ../helpers/links { code_of, saved_code }
 import ../helpers/overhearing { FakeSpeaker }
 import ../helpers/playing { book_holds, home_row }
+import ../keepsake { Keepsake }
+import ../session { Choices }
 import ../speaker { Speaker }
 
 with test_tabs, Speaker = FakeSpeaker {}
@@ -39,7 +41,15 @@ const groups = [
 type Book { takes: List<Int> = [], choices: [Int; 4] = [0, 1, 0, 0] }
 
 const linked = Book { takes: [9, 10], choices: [2, 2, 2, 1] }
-const link = "/?book={forged(1_000, [(0, 19), (0, 21)], start: [1, 2, 2, 130])}"
+
+const linked_choices = Choices {
+  tuning: :evensong,
+  patience: :saintly,
+  habit: :plays_on,
+  is_strict: true,
+}
+
+const link = "/?book={code_of(1_000, [";0", "'0"], choices: linked_choices)}"
 
 // `known` is the saved phrase when it opened or last saved one. A link's tab has none.
 type Tab {
@@ -50,7 +60,7 @@ type Tab {
 }
 
 fn saved_in(page: BrowserTab) -> Book {
-  code = page.stored(:local, "scorebook") else return Book {}
+  code = saved_code(page) else return Book {}
   Keepsake { phrase, choices } = Keepsake.from_code(code) else panic("it can't be read")
   Book {
     takes: phrase.balls.map(ball => Int(ball.at)),
