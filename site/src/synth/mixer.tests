@@ -1,24 +1,10 @@
 import ./helpers/listening { between, peak, rate, rms, strength_at }
-import ./helpers/recording { device_rates, record_take }
+import ./helpers/recording { Tape, device_rates, record_for, record_take }
 
-// Gives what each ear hears after a cue.
-fn record_ears(edit mixer: Mixer, cue: Cue, ms: Int) -> (List<F64>, List<F64>) {
+// Gives what's heard after a cue.
+fn play(edit mixer: Mixer, cue: Cue, ms: Int) -> Tape {
   mixer.follow(cue)
-  var left = List<F64>(), right = List<F64>(), block = [F32(0.0); 128]
-  for _ in 0..ms / 4 {
-    mixer.fill(edit block)
-    for pair in block.chunks(2) {
-      left.push(F64(pair[0]))
-      right.push(F64(pair[1]))
-    }
-  }
-
-  (left, right)
-}
-
-fn record(edit mixer: Mixer, cue: Cue, ms: Int) -> List<F64> {
-  (left, right) = record_ears(edit mixer, cue, ms)
-  List.filled_by(left.size, i => left[i] + right[i])
+  record_for(edit mixer, rate, ms)
 }
 
 fn notes_heard(sound: [F64], tuning: Tuning) -> List<Bool> {
@@ -30,7 +16,7 @@ test "each sheep hums its own note" {
   at = each(0..11)
   var mixer = Mixer(rate), cue = Cue { ..silence, tuning }
   cue.parts[at] = :hum
-  sound = record(edit mixer, cue, 2_000)
+  sound = play(edit mixer, cue, 2_000).mono()
   strengths =
     List.filled_by(11, note => strength_at(between(sound, 1_800, 2_000), tuning.hertz(note)))
   for other, strength in strengths { expect other == at or strengths[at] > 2.0 * strength }
@@ -42,34 +28,34 @@ test "every note of the whole flock can be heard, softly, with no help from the 
   var mixer = Mixer(rate)
   cue = Cue { tuning, parts: [Part.hum; 11] }
   for _ in 0..12 {
-    (left, right) = record_ears(edit mixer, cue, 800)
-    expect max(peak(left), peak(right)) < 0.75 and max(rms(left), rms(right)) < 0.1
-    expect notes_heard(record(edit mixer, cue, 200), tuning) == List.filled(11, true)
+    tape = play(edit mixer, cue, 800)
+    expect tape.peak() < 0.75 and tape.rms() < 0.1
+    expect notes_heard(play(edit mixer, cue, 200).mono(), tuning) == List.filled(11, true)
   }
 }
 
 test "a knock is in the first block after its cue, on its own note" {
   at = each(0..11)
   var mixer = Mixer(rate)
-  sound = record(edit mixer, Cue { ..silence, tuning: :evensong, knocks: [at] }, 400)
+  sound = play(edit mixer, Cue { ..silence, tuning: :evensong, knocks: [at] }, 400).mono()
   expect peak(between(sound, 0, 1)) > 0.2
   expect notes_heard(sound, :evensong) == List.filled_by(11, note => note == at)
 }
 
 test "low notes are on the left, and high ones on the right" {
   var mixer = Mixer(rate)
-  low = record_ears(edit mixer, Cue { ..silence, knocks: [0] }, 800)
-  high = record_ears(edit mixer, Cue { ..silence, knocks: [10] }, 800)
-  expect rms(low.0) > 2.0 * rms(low.1) and rms(high.1) > 2.0 * rms(high.0)
+  low = play(edit mixer, Cue { ..silence, knocks: [0] }, 800)
+  high = play(edit mixer, Cue { ..silence, knocks: [10] }, 800)
+  expect rms(low.left) > 2.0 * rms(low.right) and rms(high.right) > 2.0 * rms(high.left)
 }
 
 test "a forearm on the keys is turned down and not clipped, and then there's silence" {
   var mixer = Mixer(rate)
   knocks: List<Position> = [0, 1, 2, 3, 4, 5, 6, 7, 8, 9, 10]
-  (left, right) = record_ears(edit mixer, Cue { tuning: :noon, parts: [Part.hum; 11], knocks }, 800)
-  both = left + right
+  tape = play(edit mixer, Cue { tuning: :noon, parts: [Part.hum; 11], knocks }, 800)
+  both = tape.left + tape.right
   expect peak(both) == 0.75 and both.count(sample => sample.abs() > 0.749) < 10
-  expect peak(between(record(edit mixer, silence, 100), 50, 100)) == 0.0
+  expect peak(between(play(edit mixer, silence, 100).mono(), 50, 100)) == 0.0
 }
 
 test "on any device, a sheep fades in over a quarter of a second, and is gone in 50 ms" {

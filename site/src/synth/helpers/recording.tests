@@ -32,6 +32,16 @@ pub fn record_take(edit mixer: Mixer, rate: F64) -> Tape {
   tape
 }
 
+// The tape may run over, to the end of a block.
+pub fn record_for(edit mixer: Mixer, rate: F64, ms: Int) -> Tape {
+  var tape = Tape { rate }
+  while F64(tape.left.size) < rate * F64(ms) / 1000.0 { tape.add_block(edit mixer) }
+  tape
+}
+
+// The sum of the two ears.
+pub fn Tape.mono(self) -> List<F64> { List.filled_by(@left.size, i => @left[i] + @right[i]) }
+
 pub fn Tape.peak(self) -> F64 { max(listening.peak(@left), listening.peak(@right)) }
 
 pub fn Tape.rms(self) -> F64 { max(listening.rms(@left), listening.rms(@right)) }
