@@ -1,11 +1,31 @@
 import sim { always }
 import test_tabs { BrowserTab, css, open_tab, role, wait }
-import ./helpers/overhearing { FakeSpeaker, droning }
+import ./helpers/overhearing { FakeSpeaker, droning, knocks }
+import ./helpers/playing { Player, book_says, keys_of, knocked_by }
 
 with test_tabs, Speaker = FakeSpeaker {}
 
 fn taken_places(tab: BrowserTab) -> List<Int> {
   List.filled_by(11, at => at).filter(at => tab.count(css("#place-{at}.taken")) == 1)
+}
+
+test "README.md's first tune goes as it says" {
+  set_time_limit(120s)
+  tab = open_tab("/")
+  tab.set_frame_rate(5)
+  tab.press("a")
+  expect keys_of(knocks()) == "a"
+
+  player = Player(tab)
+  for i, key in ["1", "a", "d", "g", "1"] { player.press_at(500 * i, key) }
+  expect book_says(tab) == "Playing." and player.hears_until(3_400) == "dg"
+  player.wait_until(22_000)
+  expect tab.is_visible("Eight sheep are humming the notes you left out.")
+  expect keys_of(droning()) == "sfhjkl;'"
+
+  tab.press("escape")
+  expect player.hears_until(24_000) == "" and droning() == []
+  expect knocked_by(() => tab.press("2")) == "a" and player.hears_until(25_400) == "dg"
 }
 
 test "the flock waits in silence for the first ball" {
